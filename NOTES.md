@@ -1,0 +1,21 @@
+# Notes
+
+## Open questions
+SPEC.md leaves these open. Each has the answer that the program gives today.
+- **Can both players back the same number?** No. Neither would ever attack it, so it would nearly
+  always win, for both. You choose first, and the computer is dealt its favorites from the rest.
+- **Who wins if nobody backed the last number?** Nobody. So a player whose favorites have all gone
+  can still play for a draw.
+- **How long does a favorite stay secret?** Until it's disqualified.
+- **Must the computer disqualify its own favorite, if nothing else works?** Yes, since it may pass
+  only when no description works. You may pass whenever you like.
+
+## Rules that must always hold
+1. A description removes a number only if it fits that one and no other that remains, and then it
+   removes nothing else.
+2. A failed description lists everything that it fits, and removes nothing.
+3. Nobody plays a card that they don't hold, or more cards than the length limit.
+4. The computer passes only when no description within the length limit works.
+5. The computer never sees my favorites while they're in the contest. It has to guess.
+6. The game goes on until one number is left. That number wins, for whoever backed it, and is then
+   disqualified.
