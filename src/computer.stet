@@ -1,0 +1,90 @@
+// The computer's player. It's shown the public Contest, and never the human's favorites.
+import random { Rng }
+import ./cards { Card, Number }
+import ./contest { Contest }
+import ./description { fitting, foul, length_limit }
+import ./search { Attack, attacks, works }
+
+pub type Computer {
+  pub readonly favorites: List<Number>,
+  // How much the human has been seen to spare each number.
+  mercy: Map<Number, F64> = Map(),
+}
+
+pub fn Computer.new(favorites: [Number]) -> Computer { Computer { favorites } }
+
+// Learns from a turn of the human's, who removed a number or else passed. Any other number that
+// they could have removed may be a favorite, the more so if it was an obvious target.
+pub fn Computer.watch(edit self, before: Contest, removed: Number?) {
+  claim @favorites == old @favorites
+
+  weight = if removed is none { 2.0 } else { 1.0 }
+  for number, share in temptations(before.human_hand, before.remaining) {
+    if removed != number { @mercy.get_or_insert(number, 0.0) += weight * share }
+  }
+}
+
+// Returns the contestant that seems likeliest to be the human's favorite, if any has been spared.
+// This may be said aloud, so it ignores which numbers the computer backs.
+pub fn Computer.prime_suspect(self, contestants: [Number]) -> Number? {
+  contestants.filter(number => @mercy.has(number)).max_by(number => @suspicion(number))
+}
+
+// Returns the computer's move, or none to pass. `hidden` is how many favorites the human has left.
+pub fn Computer.choose(self, contest: Contest, hidden: Size, edit rng: Rng) -> Attack? {
+  claim if result is none {
+    every phrase: List<Card> { not works(phrase, contest.computer_hand, contest.remaining) }
+  }
+
+  claim if result is some(attack) { foul(attack.phrase, contest.computer_hand) is none }
+  claim if result is some(attack) { fitting(attack.phrase, contest.remaining) == [attack.target] }
+
+  // It gives up a favorite of its own only if every description that works would.
+  claim if result is some(attack) and @favorites.has(attack.target) {
+    every phrase: List<Card> {
+      if works(phrase, contest.computer_hand, contest.remaining) {
+        @favorites.has(fitting(phrase, contest.remaining)[0])
+      }
+    }
+  }
+
+  options = attacks(contest.computer_hand, contest.remaining)
+  painless = options.filter(attack => not @favorites.has(attack.target))
+  candidates = if painless.is_empty() { options } else { painless }
+
+  var targets =
+    contest.remaining.filter(number => candidates.any(attack => attack.target == number))
+  rng.shuffle(edit targets)  // This settles ties, which would otherwise be predictable.
+  best =
+    try targets.max_by(target => @chance_of_hit(target, contest, hidden) - @risk(target, contest))
+  try candidates.first_where(attack => attack.target == best)
+}
+
+fn Computer.suspicion(self, number: Number) -> F64 { 1.0 + (@mercy.get(number) else 0.0) }
+
+// Estimates the chance that the target is one of the human's favorites.
+fn Computer.chance_of_hit(self, target: Number, contest: Contest, hidden: Size) -> F64 {
+  if @favorites.has(target) { return 0.0 }
+  suspects = contest.remaining.filter(number => not @favorites.has(number))
+  F64(hidden) * @suspicion(target) / suspects.sum(number => @suspicion(number))
+}
+
+// Estimates the chance that the human's reply hits a favorite, once the target has gone.
+fn Computer.risk(self, target: Number, contest: Contest) -> F64 {
+  survivors = contest.remaining.filter(number => number != target)
+  if survivors.size == 1 { return 0.0 }
+  shares = temptations(contest.human_hand, survivors)
+  @favorites.sum(number => shares.get(number) else 0.0)
+}
+
+// Estimates how likely a person with no favorites is to remove each number, supposing that each
+// extra card makes a description half as easy to spot. It leaves out the numbers that are safe.
+fn temptations(hand: [Card], contestants: [Number]) -> Map<Number, F64> {
+  var ease = Map<Number, F64>()
+  for attack in attacks(hand, contestants) {
+    if not ease.has(attack.target) { ease[attack.target] = 0.5.powi(attack.phrase.size) }
+  }
+
+  total = ease.values().sum()
+  Map.of_pairs(ease.map((number, amount) => (number, amount / total)))
+}
