@@ -1,0 +1,125 @@
+// A game in progress: the public contest, and each side's secrets.
+import random { Rng }
+import ./cards { Card, Number }
+import ./computer { Computer }
+import ./contest { Contest, Player, Verdict }
+import ./description { fitting, foul }
+import ./search { works }
+
+pub const favorite_count = 3
+
+// What a player did with a turn.
+pub type Turn = passed | described(phrase: List<Card>, verdict: Verdict)
+
+// Why the human can't back these numbers.
+pub type BadBacking = wrong_count | not_a_contestant(Int) | repeated(Int)
+
+pub type Game {
+  pub readonly contest: Contest,
+  pub readonly human_favorites: List<Number>,
+  computer: Computer,
+  rng: Rng,
+}
+
+// Starts a game in which the human backs these numbers, and the computer is dealt some others.
+pub fn Game.start(contest: Contest, choices: [Int], take rng: Rng) -> Game {
+  if choices.size != favorite_count { fail BadBacking.wrong_count }
+  var backed = List<Number>()
+  for choice in choices {
+    number = contest.remaining.first_where(each => each == choice)
+      else fail BadBacking.not_a_contestant(choice)
+    if backed.has(number) { fail BadBacking.repeated(choice) }
+    backed.push(number)
+  }
+
+  others = contest.remaining.filter(number => not backed.has(number))
+  computer = Computer(rng.sample(others, favorite_count).sorted())
+  Game { contest, human_favorites: backed.sorted(), computer, rng }
+}
+
+pub fn Game.backer(self, number: Number) -> Player? {
+  if @human_favorites.has(number) { return :human }
+  if @computer.favorites.has(number) { :computer } else { none }
+}
+
+// How many of a player's favorites remain. That's public, since each is revealed as it leaves.
+pub fn Game.favorites_left(self, player: Player) -> Size {
+  @contest.remaining.count(number => @backer(number) == player)
+}
+
+// Returns the computer's favorites once the game is over, and none until then.
+pub fn Game.revealed_favorites(self) -> List<Number>? {
+  if @contest.winner() is none { none } else { @computer.favorites }
+}
+
+// The number that the computer says it suspects.
+pub fn Game.accusation(self) -> Number? {
+  if @favorites_left(:human) == 0 { none } else { @computer.prime_suspect(@contest.remaining) }
+}
+
+// Fails with a Foul, which doesn't use up the turn, if the phrase can't be played.
+pub fn Game.human_describes(edit self, phrase: [Card]) -> Turn {
+  require @contest.winner() is none
+
+  claim fails == (foul(phrase, old @contest.human_hand) is not none)
+  claim if fails { identical(self, old self) }
+
+  if foul(phrase, @contest.human_hand) is some(reason) { fail reason }
+  before = @contest
+  verdict = @contest.describe(:human, phrase, edit @rng)
+
+  // A slip in arithmetic says nothing about favorites.
+  if verdict is :disqualified(number) { @computer.watch(before, number) }
+  :described(phrase, verdict)
+}
+
+pub fn Game.human_passes(edit self) -> Turn {
+  require @contest.winner() is none
+
+  @computer.watch(@contest, none)
+  @contest.pass(:human, edit @rng)
+  :passed
+}
+
+pub fn Game.computer_plays(edit self) -> Turn {
+  require @contest.winner() is none
+
+  claim if result is :passed {
+    every phrase: List<Card> {
+      not works(phrase, old @contest.computer_hand, old @contest.remaining)
+    }
+  }
+
+  claim if result is :described(phrase, verdict) {
+    foul(phrase, old @contest.computer_hand) is none
+      and verdict is :disqualified(number)
+      and fitting(phrase, old @contest.remaining) == [number]
+  }
+
+  attack = @computer.choose(@contest, @favorites_left(:human), edit @rng) else {
+    @contest.pass(:computer, edit @rng)
+    return :passed
+  }
+
+  :described(attack.phrase, @contest.describe(:computer, attack.phrase, edit @rng))
+}
+
+// Swapping the human's favorites for any others, with as many left, changes nothing that the
+// computer does or says on its turn.
+pub proof fn computer_cannot_peek(game: Game, favorites: List<Number>) {
+  require game.contest.winner() is none
+  require with_favorites(game, favorites).favorites_left(:human) == game.favorites_left(:human)
+
+  claim with_favorites(game, favorites).accusation() == game.accusation()
+  claim next_turn(with_favorites(game, favorites)) == next_turn(game)
+}
+
+fn with_favorites(game: Game, favorites: List<Number>) -> Game {
+  Game { ..game, human_favorites: favorites }
+}
+
+fn next_turn(take game: Game) -> Turn {
+  require game.contest.winner() is none
+
+  game.computer_plays()
+}

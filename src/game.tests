@@ -1,0 +1,93 @@
+import ./helpers { cards_of }
+import ./search { attacks }
+
+fn new_game(seed: Int) -> Game {
+  var rng = random.new(seed)
+  contest = Contest.deal(edit rng)
+  choices = rng.sample(contest.remaining, favorite_count).map(number => Int(number))
+  Game.start(contest, choices, rng)
+}
+
+// Plays as a casual person might: sees only phrases up to `sight` cards long, and takes any of
+// those that spares their favorites.
+fn Game.human_plays_casually(edit self, sight: Size, edit dice: Rng) -> Turn {
+  options = attacks(@contest.human_hand, @contest.remaining)
+    .filter(attack => attack.phrase.size <= sight and not @human_favorites.has(attack.target))
+  attack = dice.choice(options) else return @human_passes()
+  @human_describes(attack.phrase)
+}
+
+fn small_contest() -> Contest {
+  Contest([2, 4, 7, 9, 20, 33], cards_of("square, largest"), cards_of("smallest"))
+}
+
+test "the human backs three different contestants" {
+  rng = random.new(0)
+  expect Game.start(small_contest(), each([2, 4], [2, 4, 7, 9]), rng) fails :wrong_count
+  expect Game.start(small_contest(), [2, 4, 5], rng) fails :not_a_contestant(5)
+  expect Game.start(small_contest(), [2, 4, 2], rng) fails :repeated(2)
+}
+
+test "the computer backs three others, which it keeps secret" (seed: Int) {
+  game = Game.start(small_contest(), [9, 2, 7], random.new(seed))
+  expect game.human_favorites == [2, 7, 9]
+  expect game.computer.favorites == [4, 20, 33]
+  expect game.revealed_favorites() is none
+}
+
+test "a failed description teaches the computer nothing" {
+  var game = Game.start(small_contest(), [9, 2, 7], random.new(0))
+  expect game.human_describes(cards_of("square")) == :described(cards_of("square"), :failed([4, 9]))
+  expect game.accusation() is none
+}
+
+test "the computer finishes a game in which the human only passes" (seed: Int) {
+  var game = new_game(seed)
+  for _ in 0..200 {
+    if game.contest.winner() is none {
+      _ = game.human_passes()
+      _ = game.computer_plays()
+    }
+  }
+
+  expect game.revealed_favorites() == game.computer.favorites
+}
+
+// How a run of games went.
+data Record {
+  wins: Int = 0,
+  losses: Int = 0,
+  right_guesses: F64 = 0.0,
+  right_by_luck: F64 = 0.0,  // how many a blind guesser would expect
+}
+
+fn record_of(sight: Size) -> Record {
+  var record = Record {}
+  for seed in 0..100 {
+    var game = new_game(seed), dice = random.stream(seed, 1)
+    while game.contest.winner() is none {
+      _ = game.human_plays_casually(sight, edit dice)
+      if game.contest.winner() is not none { break }
+      if game.accusation() is some(number) {
+        if game.human_favorites.has(number) { record.right_guesses += 1.0 }
+        record.right_by_luck += F64(game.favorites_left(:human)) / F64(game.contest.remaining.size)
+      }
+
+      _ = game.computer_plays()
+    }
+
+    backer = game.backer(game.contest.remaining[0])
+    if backer == :human { record.wins += 1 }
+    if backer == :computer { record.losses += 1 }
+  }
+
+  record
+}
+
+test "skill pays, most games have a winner, and the computer's guesses beat luck" {
+  novice = record_of(1)
+  expert = record_of(3)
+  expect novice.losses > 2 * novice.wins
+  expect expert.wins >= 30 and expert.losses >= 30
+  expect expert.right_guesses > 1.25 * expert.right_by_luck
+}
