@@ -1,0 +1,140 @@
+// Puts the game into words. Each function returns whole lines.
+import ./cards { Card, Number, deck }
+import ./contest { Contest, Player, Verdict }
+import ./description { Foul, fitting, length_limit }
+import ./game { BadBacking, Game, Turn, favorite_count }
+
+// The judges work through these, one for each departure.
+const remarks: List<Text> = [
+  "The judges gasp.",
+  "One judge has to be woken, which is a very bad sign.",
+  "It had always seemed so quiet.",
+  "Its family insists that it never showed any promise.",
+  "It leaves with a coat over its digits.",
+  "Someone in the audience is heard to say \"huh\".",
+  "Its appeal is rejected as fascinating.",
+  "It hands back its beige sash.",
+  "A mathematician is already waiting outside.",
+  "The others edge away from it.",
+  "Years of careful mediocrity, wasted.",
+  "It is offered a book deal.",
+]
+
+fn spaced(numbers: [Number]) -> Text { numbers.map(number => "{number}").join(" ") }
+
+fn wording(phrase: [Card]) -> Text { phrase.map(card => card.label()).join(" ") }
+
+fn hand_text(hand: [Card]) -> Text {
+  deck.filter(card => hand.has(card)).map(card => card.label()).join(", ")
+}
+
+// What's on the table, with a star on each of the given favorites.
+pub fn board(contest: Contest, favorites: [Number]) -> List<Text> {
+  field =
+    contest.remaining.map(number => if favorites.has(number) { "{number}*" } else { "{number}" })
+  [
+    "Contestants: {field.join("  ")}",
+    "Your cards:  {hand_text(contest.human_hand)}",
+    "Computer's:  {hand_text(contest.computer_hand)}",
+  ]
+}
+
+pub fn backing_prompt() -> Text {
+  "Secretly back {favorite_count} contestants that look dull. Type them on one line."
+}
+
+pub fn turn_prompt(game: Game) -> Text {
+  rivals = game.favorites_left(:computer).with_noun("favorite", "favorites")
+  "The computer has {rivals} left. Play 1 to {length_limit} cards, or pass."
+}
+
+pub fn bad_backing(reason: BadBacking) -> Text {
+  match reason {
+    :wrong_count => "You need exactly {favorite_count} numbers."
+    :not_a_contestant(number) => "{number} isn't a contestant."
+    :repeated(number) => "You can back {number} only once."
+  }
+}
+
+pub fn foul(reason: Foul) -> Text {
+  match reason {
+    :empty => "A description needs at least one card."
+    :too_long => "A description has at most {length_limit} cards."
+    :not_held(card) => "You don't hold \"{card.label()}\"."
+    :repeated(card) => "You hold only one \"{card.label()}\"."
+    :nothing_to_negate => "\"not\" needs a quality after it, as in \"not prime\"."
+    :nothing_to_measure(measure) =>
+      "\"{measure.label}\" needs a quality before it, as in \"odd {measure.label}\"."
+  }
+}
+
+pub fn accusation(number: Number) -> Text {
+  "The computer narrows its eyes. \"I think you're fond of {number}.\""
+}
+
+// Reports a turn that was taken among the contestants `before`, and left the game as it is now.
+pub fn turn(player: Player, taken: Turn, before: [Number], game: Game, seed: u32) -> List<Text> {
+  :described(phrase, verdict) = taken else return [pass(player)]
+  speaker = if player is :human { "You say" } else { "The computer says" }
+  var lines: List<Text> = ["{speaker}: \"{wording(phrase)}\"."]
+  lines.append(working(phrase, before))
+  match verdict {
+    :failed(fits) => lines.push(failure(fits))
+    :disqualified(number) => {
+      lines.push("{number} is unique, and is disqualified. {backing(game.backer(number))}")
+      lines.push(remarks[(seed + before.size) % remarks.size])
+    }
+  }
+
+  lines
+}
+
+fn pass(player: Player) -> Text {
+  match player {
+    :human => "You pass, and draw a new hand."
+    :computer => "The computer has no description that works. It passes, and draws a new hand."
+  }
+}
+
+// Shows how each card narrows the field, unless there's just one step.
+fn working(phrase: [Card], contestants: [Number]) -> List<Text> {
+  var lines = List<Text>()
+  for at, card in reverse phrase {
+    if card is :measure(_) or phrase.get(at - 1) is some(:negation) { continue }
+    fits = fitting(phrase[at..], contestants)
+    lines.push("  {wording(phrase[at..])}: {if fits.is_empty() { "none" } else { spaced(fits) }}")
+  }
+
+  if lines.size > 1 { lines } else { [] }
+}
+
+fn failure(fits: [Number]) -> Text {
+  if fits.is_empty() { return "That fits no contestant, so nobody leaves." }
+  "That fits {fits.size} contestants, so nobody leaves: {spaced(fits)}."
+}
+
+fn backing(backer: Player?) -> Text {
+  match backer {
+    some(:human) => "Ouch! It was one of yours."
+    some(:computer) => "It was one of the computer's!"
+    none => "Nobody had backed it."
+  }
+}
+
+pub fn ceremony(winner: Number, game: Game) -> List<Text> {
+  outcome = match game.backer(winner) {
+    some(:human) => "You backed {winner}. You win!"
+    some(:computer) => "The computer backed {winner}. The computer wins."
+    none => "Nobody backed {winner}, so it's a draw. How fittingly dull."
+  }
+
+  rivals = game.revealed_favorites() else panic("the ceremony comes after the last turn")
+  [
+    "Only {winner} remains. {winner} wins the Dullest Number Prize!",
+    "That makes it the only number ever to win, which is remarkable.",
+    "{winner} is disqualified.",
+    "",
+    "You had {spaced(game.human_favorites)}, and the computer had {spaced(rivals)}.",
+    outcome,
+  ]
+}

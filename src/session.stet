@@ -1,0 +1,100 @@
+// One sitting at the terminal: it takes each line that's typed, and returns the lines to print.
+import printf
+import random { Rng }
+import ./cards { Number }
+import ./contest { Contest }
+import ./game { Game }
+import ./narration
+import ./typing { Entry }
+
+type Stage = backing(Contest, Rng) | playing(Game) | over
+
+pub type Session { seed: u32, stage: Stage }
+
+pub fn Session.new(seed: u32) -> Session {
+  var rng = random.new(seed)
+  contest = Contest.deal(edit rng)
+  Session { seed, stage: :backing(contest, rng) }
+}
+
+pub fn Session.is_over(self) -> Bool { @stage is :over }
+
+pub fn Session.opening(self) -> List<Text> { ["THE DULLEST NUMBER PRIZE"] + @situation() }
+
+pub fn Session.respond(edit self, line: Str) -> List<Text> {
+  require not @is_over()
+
+  entry = typing.parse(line) catch e {
+    return @refuse("I don't know the word \"{printf.replace_control_chars(e.word)}\".")
+  }
+
+  match entry {
+    :blank => @situation()
+    :command(:quit) => @leave()
+    else => if @stage is :backing(_, _) { @back(entry) } else { @play(entry) }
+  }
+}
+
+pub fn Session.leave(edit self) -> List<Text> { @end(["You slip out. Nobody notices."]) }
+
+fn Session.end(edit self, take lines: List<Text>) -> List<Text> {
+  @stage = :over
+  lines + ["To play this deal again, use --seed {@seed}."]
+}
+
+fn Session.back(edit self, entry: Entry) -> List<Text> {
+  :backing(contest, rng) = @stage else panic("favorites are chosen only at the start")
+  :numbers(choices) = entry else return @refuse("The contest hasn't begun yet.")
+  game = Game.start(contest, choices, rng) catch e { return @refuse(narration.bad_backing(e)) }
+  @stage = :playing(game)
+  ["Yours are starred. The computer secretly backs as many of the others."] + @situation()
+}
+
+// Plays the human's turn, and then the computer's.
+fn Session.play(edit self, entry: Entry) -> List<Text> {
+  :playing(current) = @stage else panic("turns come only after the backing")
+  var game = copy current
+  turn = match entry {
+    :phrase(phrase) => game.human_describes(phrase) catch e { return @refuse(narration.foul(e)) }
+    :command(:pass) => game.human_passes()
+    else => return @refuse("Describe a number with your cards. You can't just name it.")
+  }
+
+  var lines = narration.turn(:human, turn, current.contest.remaining, game, @seed)
+  if game.contest.winner() is none { lines.append(computer_turn(edit game, @seed)) }
+  if game.contest.winner() is some(winner) {
+    return @end(lines + [""] + narration.ceremony(winner, game))
+  }
+
+  @stage = :playing(game)
+  lines + @situation()
+}
+
+fn computer_turn(edit game: Game, seed: u32) -> List<Text> {
+  var lines: List<Text> = [""]
+  if game.accusation() is some(number) { lines.push(narration.accusation(number)) }
+  before = game.contest.remaining
+  turn = game.computer_plays()
+  lines + narration.turn(:computer, turn, before, game, seed)
+}
+
+// Turns a line down, and asks again.
+fn Session.refuse(self, reason: Str) -> List<Text> { [reason, @prompt()] }
+
+fn Session.situation(self) -> List<Text> {
+  (contest, favorites) = @view()
+  [""] + narration.board(contest, favorites) + [@prompt()]
+}
+
+// What the human can see: the contest, and their own favorites.
+fn Session.view(self) -> (Contest, List<Number>) {
+  match @stage {
+    :backing(contest, _) => (contest, [])
+    :playing(game) => (game.contest, game.human_favorites)
+    :over => panic("nothing is shown after the end")
+  }
+}
+
+fn Session.prompt(self) -> Text {
+  if @stage is :playing(game) { narration.turn_prompt(game) } else { narration.backing_prompt() }
+}

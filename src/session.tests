@@ -1,0 +1,56 @@
+// Seed 1 deals 10 12 22 24 27 30 32 36 37 45 48 49, and gives the human threefold, square, middle,
+// loneliest, last digit and not.
+fn started() -> Session {
+  var session = Session(1)
+  _ = session.respond("22 30 45")
+  session
+}
+
+test "a failed description lists what it fits, and costs the turn" {
+  var session = started()
+  expect session.respond("square")[..4] == [
+    "You say: \"square\".",
+    "That fits 2 contestants, so nobody leaves: 36 49.",
+    "",
+    "The computer says: \"prime\".",
+  ]
+}
+
+test "a description may fit nothing" {
+  var session = started()
+  expect session.respond("square middle")[..4] == [
+    "You say: \"square middle\".",
+    "  middle: 30 32",
+    "  square middle: none",
+    "That fits no contestant, so nobody leaves.",
+  ]
+}
+
+// Expects the line to get this reply, and to leave the game as it was.
+fn expect_refusal(take session: Session, line: Str, reply: Str) {
+  before = session
+  expect session.respond(line) == [reply, before.prompt()]
+  expect session.situation() == before.situation()
+}
+
+test "a bad backing is asked for again" {
+  expect_refusal(Session(1), "22 30", "You need exactly 3 numbers.")
+  expect_refusal(Session(1), "22 30 -45", "-45 isn't a contestant.")
+  expect_refusal(Session(1), "22 30 22", "You can back 22 only once.")
+  expect_refusal(Session(1), each("pass", "square"), "The contest hasn't begun yet.")
+}
+
+test "a line that can't be played doesn't cost the turn" {
+  expect_refusal(started(), "prime", "You don't hold \"prime\".")
+  expect_refusal(started(), "square square", "You hold only one \"square\".")
+  expect_refusal(started(), "not square middle threefold", "A description has at most 3 cards.")
+  expect_refusal(started(), "the number", "A description needs at least one card.")
+  expect_refusal(started(), "square not", "\"not\" needs a quality after it, as in \"not prime\".")
+  expect_refusal(
+    started(),
+    "last digit",
+    "\"last digit\" needs a quality before it, as in \"odd last digit\".",
+  )
+  expect_refusal(started(), "37", "Describe a number with your cards. You can't just name it.")
+  expect_refusal(started(), "x\u{1b}y", "I don't know the word \"x\u{fffd}y\".")
+}
