@@ -4,6 +4,7 @@ import random { Rng }
 import ./cards { Number }
 import ./contest { Contest }
 import ./game { Game }
+import ./guide
 import ./narration
 import ./typing { Entry }
 
@@ -19,7 +20,9 @@ pub fn Session.new(seed: u32) -> Session {
 
 pub fn Session.is_over(self) -> Bool { @stage is :over }
 
-pub fn Session.opening(self) -> List<Text> { ["THE DULLEST NUMBER PRIZE"] + @situation() }
+pub fn Session.opening(self) -> List<Text> {
+  guide.introduction() + [guide.command_summary()] + @situation()
+}
 
 pub fn Session.respond(edit self, line: Str) -> List<Text> {
   require not @is_over()
@@ -30,8 +33,15 @@ pub fn Session.respond(edit self, line: Str) -> List<Text> {
 
   match entry {
     :blank => @situation()
+    :command(:facts) => guide.facts(@view().0.remaining) + @situation()
+    :command(:cards) => guide.glossary() + @situation()
+    :command(:help) => guide.help() + @situation()
     :command(:quit) => @leave()
-    else => if @stage is :backing(_, _) { @back(entry) } else { @play(entry) }
+    :command(:pass) | :numbers(_) | :phrase(_) => if @stage is :playing(_) {
+      @play(entry)
+    } else {
+      @back(entry)
+    }
   }
 }
 

@@ -54,3 +54,25 @@ test "a line that can't be played doesn't cost the turn" {
   expect_refusal(started(), "37", "Describe a number with your cards. You can't just name it.")
   expect_refusal(started(), "x\u{1b}y", "I don't know the word \"x\u{fffd}y\".")
 }
+
+test "looking something up is free, before and during the contest" {
+  var session = each(Session(1), started())
+  situation = session.situation()
+  (line, expected) = each(
+    ("", "Contestants:"),
+    ("help", "give up your turn"),
+    ("cards", "47 counts as 7"),
+    ("facts", "triangular"),
+  )
+  reply = session.respond(line)
+  expect reply.any(each_line => each_line.contains(expected))
+  expect reply.last_items(situation.size) == situation
+}
+
+test "every line of a game fits in 80 columns" (seed: u32) {
+  var session = Session(seed), lines = session.opening()
+  backing = session.view().0.remaining[..3].map(number => "{number}").join(" ")
+  for line in ["help", "cards", "facts", backing] { lines.append(session.respond(line)) }
+  while not session.is_over() { lines.append(session.respond("pass")) }
+  expect lines.filter(line => line.size > 80) == []
+}

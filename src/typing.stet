@@ -3,6 +3,9 @@ import ./cards { Card, deck }
 
 pub table Command | purpose: Str {
   pass            | "give up your turn for a whole new hand"
+  facts           | "show which contestants each card fits"
+  cards           | "say what each card means"
+  help            | "show the rules"
   quit            | "leave"
 }
 
