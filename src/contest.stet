@@ -18,9 +18,13 @@ pub type Contest {
 }
   // There's always someone left to win.
   claim @remaining.size >= 1
+  claim @remaining.all_distinct(number => number)
 
 pub fn Contest.new(remaining: [Number], human_hand: [Card], computer_hand: [Card]) -> Contest {
   require remaining.size >= 1
+  require every i in 0..remaining.size {
+    every j in 0..i { remaining[i] != remaining[j] }
+  }
 
   Contest { remaining, human_hand, computer_hand }
 }
@@ -57,12 +61,16 @@ pub fn Contest.describe(edit self, player: Player, phrase: [Card], edit rng: Rng
   // Just one contestant leaves, and it's the one that was described.
   claim if result is :disqualified(_) { @remaining.size == (old @remaining).size - 1 }
   claim if result is :disqualified(number) {
-    every other in old @remaining { other == number or @remaining.has(other) }
+    every other: Number {
+      @remaining.has(other) == ((old @remaining).has(other) and other != number)
+    }
   }
 
   fits = fitting(phrase, @remaining)
   [number] = fits else return :failed(fits)
-  _ = @remaining.remove(@remaining.find(number) else panic("only a contestant can fit"))
+  at = @remaining.find(number) else panic("only a contestant can fit")
+  proof distinct_without(@remaining, at, each => each)
+  _ = @remaining.remove(at)
   @redraw(player, phrase, edit rng)
   :disqualified(number)
 }

@@ -14,16 +14,26 @@ pub type Foul =
   | nothing_to_negate
   | nothing_to_measure(Measure)
 
+// The phrase is within the length limit, and uses only cards from the hand, once each.
+spec fn is_drawn_from(phrase: [Card], hand: [Card]) -> Bool {
+  1 <= phrase.size <= length_limit
+    and every card in phrase { hand.has(card) and phrase.count(other => other == card) == 1 }
+}
+
+// "not" needs a quality after it, and a measure needs one before it.
+spec fn is_grammatical(phrase: [Card]) -> Bool {
+  every at in 0..phrase.size {
+    match phrase[at] {
+      :quality(_) => true
+      :negation => at + 1 < phrase.size and phrase[at + 1] is :quality(_)
+      :measure(_) => at > 0 and phrase[at - 1] is :quality(_)
+    }
+  }
+}
+
 // Returns none if a player with this hand may play the phrase.
 pub fn foul(phrase: [Card], hand: [Card]) -> Foul? {
-  claim if result is none { 1 <= phrase.size <= length_limit }
-  claim if result is none {
-    every card in phrase { hand.has(card) }
-  }
-
-  claim if result is none {
-    every card in phrase { phrase.count(other => other == card) == 1 }
-  }
+  claim (result is none) == (is_drawn_from(phrase, hand) and is_grammatical(phrase))
 
   if phrase.is_empty() { return :empty }
   if phrase.size > length_limit { return :too_long }
@@ -35,7 +45,6 @@ pub fn foul(phrase: [Card], hand: [Card]) -> Foul? {
   grammar_foul(phrase)
 }
 
-// "not" needs a quality after it, and a measure needs one before it.
 fn grammar_foul(phrase: [Card]) -> Foul? {
   for at, card in phrase {
     match card {

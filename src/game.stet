@@ -114,6 +114,33 @@ pub proof fn computer_cannot_peek(game: Game, favorites: List<Number>) {
   claim next_turn(with_favorites(game, favorites)) == next_turn(game)
 }
 
+// Nor does it change what the computer learns from the human's turn.
+pub proof fn computer_learns_only_from_play(
+  game: Game,
+  favorites: List<Number>,
+  phrase: List<Card>?,
+) {
+  require game.contest.winner() is none
+
+  claim identical(
+    after_human(with_favorites(game, favorites), phrase),
+    with_favorites(after_human(game, phrase), favorites),
+  )
+}
+
+// The game after the human tries the phrase, or passes if there's none.
+fn after_human(take game: Game, phrase: List<Card>?) -> Game {
+  require game.contest.winner() is none
+
+  if phrase is some(cards) {
+    _ = game.human_describes(cards) catch _ {}
+  } else {
+    _ = game.human_passes()
+  }
+
+  game
+}
+
 fn with_favorites(game: Game, favorites: List<Number>) -> Game {
   Game { ..game, human_favorites: favorites }
 }

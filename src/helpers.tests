@@ -1,4 +1,4 @@
-import ./cards { Card, Number, deck }
+import ./cards { Card, deck }
 
 // Reads cards by their labels, as in "largest, digit sum".
 pub fn cards_of(labels: Str) -> List<Card> {
@@ -9,6 +9,3 @@ pub fn cards_of(labels: Str) -> List<Card> {
 fn card_of(label: Str) -> Card {
   deck.first_where(card => card.label() == label) else panic("no such card")
 }
-
-// Drops the repeats from generated numbers, since no two contestants are equal.
-pub fn distinct(numbers: [Number]) -> List<Number> { Set.of(numbers).keys() }
