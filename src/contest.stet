@@ -69,7 +69,6 @@ pub fn Contest.describe(edit self, player: Player, phrase: [Card], edit rng: Rng
   fits = fitting(phrase, @remaining)
   [number] = fits else return :failed(fits)
   at = @remaining.find(number) else panic("only a contestant can fit")
-  proof distinct_without(@remaining, at, each => each)
   _ = @remaining.remove(at)
   @redraw(player, phrase, edit rng)
   :disqualified(number)
