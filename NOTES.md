@@ -19,3 +19,15 @@ SPEC.md leaves these open. Each has the answer that the program gives today.
 5. The computer never sees my favorites while they're in the contest. It has to guess.
 6. The game goes on until one number is left. That number wins, for whoever backed it, and is then
    disqualified.
+
+## Other rules
+- The contestants are from 1 to 50.
+- Each player draws at random from a deck of their own, which has one of each card. A card that was
+  just spent can't come back in that same draw.
+- A line that isn't a legal description is refused with the reason, and doesn't cost the turn.
+- Case, commas, hyphens, square brackets and the words "the" and "number" are ignored in a
+  description. A blank line shows the table again.
+- A failed description doesn't change the computer's guesses.
+- The guess that the computer says aloud comes only from your play. It may name one of the computer's
+  own favorites, since avoiding those would give them away.
+- The end of input is the same as `quit`. However a game ends, it prints its seed and exits with 0.
