@@ -6,6 +6,8 @@ import ./contest { Contest, Player, Verdict }
 import ./description { fitting, foul }
 import ./search { works }
 
+part secrecy
+
 pub const favorite_count = 3
 
 // What a player did with a turn.
@@ -102,51 +104,4 @@ pub fn Game.computer_plays(edit self) -> Turn {
   }
 
   :described(attack.phrase, @contest.describe(:computer, attack.phrase, edit @rng))
-}
-
-// Swapping the human's favorites for any others, with as many left, changes nothing that the
-// computer does or says on its turn.
-pub proof fn computer_cannot_peek(game: Game, favorites: List<Number>) {
-  require game.contest.winner() is none
-  require with_favorites(game, favorites).favorites_left(:human) == game.favorites_left(:human)
-
-  claim with_favorites(game, favorites).accusation() == game.accusation()
-  claim next_turn(with_favorites(game, favorites)) == next_turn(game)
-}
-
-// Nor does it change what the computer learns from the human's turn.
-pub proof fn computer_learns_only_from_play(
-  game: Game,
-  favorites: List<Number>,
-  phrase: List<Card>?,
-) {
-  require game.contest.winner() is none
-
-  claim identical(
-    after_human(with_favorites(game, favorites), phrase),
-    with_favorites(after_human(game, phrase), favorites),
-  )
-}
-
-// The game after the human tries the phrase, or passes if there's none.
-fn after_human(take game: Game, phrase: List<Card>?) -> Game {
-  require game.contest.winner() is none
-
-  if phrase is some(cards) {
-    _ = game.human_describes(cards) catch _ {}
-  } else {
-    _ = game.human_passes()
-  }
-
-  game
-}
-
-fn with_favorites(game: Game, favorites: List<Number>) -> Game {
-  Game { ..game, human_favorites: favorites }
-}
-
-fn next_turn(take game: Game) -> Turn {
-  require game.contest.winner() is none
-
-  game.computer_plays()
 }
