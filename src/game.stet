@@ -23,20 +23,59 @@ pub type Game {
   rng: Rng,
 }
 
+// The right number of different contestants.
+spec fn is_fair_backing(choices: [Int], contestants: [Number]) -> Bool {
+  choices.size == favorite_count
+    and choices.all_distinct(choice => choice)
+    and every choice in choices { contestants.any(number => number == choice) }
+}
+
 // Starts a game in which the human backs these numbers, and the computer is dealt some others.
 pub fn Game.start(contest: Contest, choices: [Int], take rng: Rng) -> Game {
+  claim succeeds == is_fair_backing(choices, contest.remaining)
+  claim if succeeds { result.contest == contest }
+  claim if succeeds {
+    result.human_favorites.size == favorite_count
+      and every number: Number { result.human_favorites.has(number) == choices.has(number) }
+  }
+
+  claim if succeeds {
+    result.computer.favorites.all_distinct(number => number)
+      and every number in result.computer.favorites {
+        contest.remaining.has(number) and not choices.has(number)
+      }
+  }
+
+  claim if succeeds and contest.remaining.size >= 2 * favorite_count {
+    result.computer.favorites.size == favorite_count
+  }
+
+  backed = chosen_favorites(choices, contest.remaining)
+  others = contest.remaining.filter(number => not backed.has(number))
+  computer = Computer(rng.sample(others, favorite_count).sorted())
+  Game { contest, human_favorites: backed.sorted(), computer, rng }
+}
+
+fn chosen_favorites(choices: [Int], contestants: [Number]) -> List<Number> {
+  claim succeeds == is_fair_backing(choices, contestants)
+  claim if succeeds {
+    result.size == choices.size and every at, number in result { number == choices[at] }
+  }
+
   if choices.size != favorite_count { fail BadBacking.wrong_count }
   var backed = List<Number>()
-  for choice in choices {
-    number = contest.remaining.first_where(each => each == choice)
-      else fail BadBacking.not_a_contestant(choice)
+  for at, choice in choices {
+    invariant backed.size == at and every i in 0..at { backed[i] == choices[i] }
+    invariant backed.all_distinct(number => number)
+    invariant every number in backed { contestants.has(number) }
+
+    number =
+      contestants.first_where(each => each == choice) else fail BadBacking.not_a_contestant(choice)
     if backed.has(number) { fail BadBacking.repeated(choice) }
     backed.push(number)
   }
 
-  others = contest.remaining.filter(number => not backed.has(number))
-  computer = Computer(rng.sample(others, favorite_count).sorted())
-  Game { contest, human_favorites: backed.sorted(), computer, rng }
+  backed
 }
 
 pub fn Game.backer(self, number: Number) -> Player? {

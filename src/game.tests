@@ -35,6 +35,14 @@ test "the computer backs three others, which it keeps secret" (seed: Int) {
   expect game.revealed_favorites() is none
 }
 
+test "what the human backs leaves no trace in the random generator" (seed: Int) {
+  var rng = random.new(seed)
+  contest = Contest.deal(edit rng)
+  choices = rng.sample(contest.remaining, 6).map(number => Int(number))
+  var game = Game.start(contest, choices[..3], rng), other = Game.start(contest, choices[3..], rng)
+  expect game.rng.bytes(32) == other.rng.bytes(32)
+}
+
 test "a failed description teaches the computer nothing" {
   var game = Game.start(small_contest(), [9, 2, 7], random.new(0))
   expect game.human_describes(cards_of("square")) == :described(cards_of("square"), :failed([4, 9]))

@@ -1,6 +1,22 @@
 // Proofs that favorites stay secret. Each compares two games that differ only in a secret.
 part of game
 
+// Two games that deal the computer the same favorites start out alike, whatever the human backs,
+// apart from the human's own list and the state of the random generator.
+pub proof fn computer_starts_blind(
+  contest: Contest,
+  choices: [Int],
+  rng: Rng,
+  other_choices: [Int],
+  other_rng: Rng,
+) {
+  claim if Game.start(contest, choices, rng) returns game
+      and Game.start(contest, other_choices, other_rng) returns other
+      and other.computer.favorites == game.computer.favorites {
+    identical(game, Game { ..other, human_favorites: game.human_favorites, rng: game.rng })
+  }
+}
+
 // Swapping the human's favorites for any others, with as many left, changes nothing that the
 // computer says or does on its turn, or remembers afterward.
 pub proof fn computer_cannot_peek(game: Game, favorites: List<Number>) {
