@@ -49,6 +49,11 @@ pub fn Contest.winner(self) -> Number? {
   if @remaining.size == 1 { @remaining[0] } else { none }
 }
 
+// Who is left after a description: everyone, except a number that's the only one it fits.
+pub spec fn survivors(phrase: [Card], contestants: [Number]) -> [Number] {
+  contestants.filter(number => fitting(phrase, contestants) != [number])
+}
+
 // Plays a description. Its cards are spent only if it works.
 pub fn Contest.describe(edit self, player: Player, phrase: [Card], edit rng: Rng) -> Verdict {
   proved require foul(phrase, @hand(player)) is none
@@ -59,6 +64,7 @@ pub fn Contest.describe(edit self, player: Player, phrase: [Card], edit rng: Rng
   claim if result is :failed(fits) { fits == fitting(phrase, old @remaining) and self == old self }
 
   // Just one contestant leaves, and it's the one that was described.
+  claim @remaining == survivors(phrase, old @remaining)
   claim if result is :disqualified(_) { @remaining.size == (old @remaining).size - 1 }
   claim if result is :disqualified(number) {
     every other: Number {

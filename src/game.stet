@@ -2,7 +2,7 @@
 import random { Rng }
 import ./cards { Card, Number }
 import ./computer { Computer }
-import ./contest { Contest, Player, Verdict }
+import ./contest { Contest, Player, Verdict, survivors }
 import ./description { fitting, foul }
 import ./search { works }
 
@@ -22,6 +22,10 @@ pub type Game {
   computer: Computer,
   rng: Rng,
 }
+  // Nobody changes sides.
+  claim every method {
+    @human_favorites == old @human_favorites and @computer.favorites == old @computer.favorites
+  }
 
 // The right number of different contestants.
 spec fn is_fair_backing(choices: [Int], contestants: [Number]) -> Bool {
@@ -104,6 +108,19 @@ pub fn Game.human_describes(edit self, phrase: [Card]) -> Turn {
 
   claim fails == (foul(phrase, old @contest.human_hand) is not none)
   claim if fails { identical(self, old self) }
+  claim if succeeds {
+    @contest.remaining == survivors(phrase, old @contest.remaining)
+  }
+
+  claim if succeeds {
+    result is :described(said, verdict) and said == phrase and match verdict {
+      :disqualified(number) => fitting(phrase, old @contest.remaining) == [number]
+      :failed(fits) => fits == fitting(phrase, old @contest.remaining) and fits.size != 1
+    }
+  }
+
+  // A failed description changes nothing, not even the computer's guesses.
+  claim if succeeds and result is :described(_, :failed(_)) { identical(self, old self) }
 
   if foul(phrase, @contest.human_hand) is some(reason) { fail reason }
   before = @contest
@@ -116,6 +133,8 @@ pub fn Game.human_describes(edit self, phrase: [Card]) -> Turn {
 
 pub fn Game.human_passes(edit self) -> Turn {
   require @contest.winner() is none
+
+  claim result is :passed and @contest.remaining == old @contest.remaining
 
   @computer.watch(@contest, none)
   @contest.pass(:human, edit @rng)
@@ -135,6 +154,20 @@ pub fn Game.computer_plays(edit self) -> Turn {
     foul(phrase, old @contest.computer_hand) is none
       and verdict is :disqualified(number)
       and fitting(phrase, old @contest.remaining) == [number]
+  }
+
+  claim @contest.remaining == match result {
+    :passed => old @contest.remaining
+    :described(phrase, _) => survivors(phrase, old @contest.remaining)
+  }
+
+  // It gives up a favorite of its own only if every description that works would.
+  claim if result is :described(_, :disqualified(number)) and @computer.favorites.has(number) {
+    every phrase: List<Card> {
+      if works(phrase, old @contest.computer_hand, old @contest.remaining) {
+        @computer.favorites.has(fitting(phrase, old @contest.remaining)[0])
+      }
+    }
   }
 
   attack = @computer.choose(@contest, @favorites_left(:human), edit @rng) else {
