@@ -69,8 +69,8 @@ pub spec fn Quality.is_true_of(self, value: Value, group: [Value]) -> Bool {
     :prime => value >= 2 and every factor in 2..value { value % factor != 0 }
     :square => value is 0 | 1 | 4 | 9 | 16 | 25 | 36 | 49
     :triangular => value is 0 | 1 | 3 | 6 | 10 | 15 | 21 | 28 | 36 | 45
-    :largest => group.max() == value
-    :smallest => group.min() == value
+    :largest => not group.any(other => other > value)
+    :smallest => not group.any(other => other < value)
     :middle => 2 * group.count(other => other > value) <= group.size
       and 2 * group.count(other => other < value) <= group.size
     :loneliest => every other in group {

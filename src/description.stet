@@ -59,15 +59,49 @@ fn grammar_foul(phrase: [Card]) -> Foul? {
   none
 }
 
+// The contestants that a phrase describes: its first card picks among those that the rest describe.
+// It shares no helper with `fitting`, so that one slip can't change both.
+spec fn described(phrase: [Card], contestants: [Number]) -> [Number] {
+  claim result.size <= contestants.size
+
+  first = phrase.first() else return contestants
+  pool = described(phrase[1..], contestants)
+  match first {
+    :quality(quality) => {
+      group = pool.map(number => judged(number, phrase))
+      pool.filter(number => quality.is_true_of(judged(number, phrase), group))
+    }
+    :negation if phrase.get(1) is some(:quality(_)) =>
+      described(phrase[2..], contestants).filter(number => not pool.has(number))
+    :negation | :measure(_) => pool
+  }
+}
+
+// What a phrase's first card judges: the nearest measure on its right, or else the number itself.
+spec fn judged(number: Number, phrase: [Card]) -> Value {
+  first = phrase.first() else return number
+  if first is :measure(measure) { measure.of(number) } else { judged(number, phrase[1..]) }
+}
+
 // Returns the contestants that the phrase fits, in their own order.
 pub fn fitting(phrase: [Card], contestants: [Number]) -> List<Number> {
+  claim result == described(phrase, contestants)
   claim every number in result { contestants.has(number) }
+  claim if contestants.all_distinct(number => number) { result.all_distinct(number => number) }
 
   var pool = copy contestants, measure: Measure? = none
   for at, card in reverse phrase {
+    invariant every number: Number { value_of(number, measure) == judged(number, phrase[at..]) }
+    invariant if phrase.get(at - 1) is some(:negation) and phrase.get(at) is some(:quality(_)) {
+      pool == described(phrase[at - 1..], contestants)
+    } else {
+      pool == described(phrase[at..], contestants)
+    }
+
     match card {
       :quality(quality) => {
         is_negated = phrase.get(at - 1) is some(:negation)
+        proof narrowing_follows_phrase(phrase, at, contestants, pool, quality, measure)
         pool = narrow(pool, quality, measure, is_negated)
       }
       :measure(next) => measure = next
@@ -79,10 +113,69 @@ pub fn fitting(phrase: [Card], contestants: [Number]) -> List<Number> {
 }
 
 fn narrow(pool: [Number], quality: Quality, measure: Measure?, is_negated: Bool) -> List<Number> {
+  claim result == pool.filter(
+    number => quality.is_true_of(
+      value_of(number, measure),
+      pool.map(other => value_of(other, measure)),
+    ) != is_negated
+  )
+
   group = pool.map(number => value_of(number, measure))
   pool.filter(number => quality.holds(value_of(number, measure), group) != is_negated)
 }
 
 fn value_of(number: Number, measure: Measure?) -> Value {
   if measure is some(chosen) { chosen.of(number) } else { number }
+}
+
+// No number is lost: each one that's still in question fits either a quality or its opposite.
+pub proof fn opposites_divide_the_pool(quality: Quality, rest: [Card], contestants: [Number]) {
+  require rest.size <= length_limit
+
+  claim every number in fitting(rest, contestants) {
+    fitting([Card.quality(quality)] + rest, contestants).has(number)
+      != fitting([Card.negation, :quality(quality)] + rest, contestants).has(number)
+  }
+
+  prove ([Card.negation, :quality(quality)] + rest)[1..] == [Card.quality(quality)] + rest
+  prove ([Card.negation, :quality(quality)] + rest)[2..] == rest
+}
+
+// Narrowing takes in one more card of the phrase, or two if it's negated.
+proof fn narrowing_follows_phrase(
+  phrase: [Card],
+  at: Size,
+  contestants: [Number],
+  pool: [Number],
+  quality: Quality,
+  measure: Measure?,
+) {
+  require at < phrase.size and phrase[at] == :quality(quality)
+  require pool == described(phrase[at + 1..], contestants)
+  require every number: Number {
+    value_of(number, measure) == judged(number, phrase[at + 1..])
+  }
+
+  claim narrow(pool, quality, measure, false) == described(phrase[at..], contestants)
+  claim if phrase.get(at - 1) is some(:negation) {
+    narrow(pool, quality, measure, true) == described(phrase[at - 1..], contestants)
+  }
+
+  rest = phrase[at..]
+  prove rest[1..] == phrase[at + 1..]
+  prove every number: Number { value_of(number, measure) == judged(number, rest) }
+  group = pool.map(number => value_of(number, measure))
+  prove group == pool.map(number => judged(number, rest))
+  prove every number in pool { group.has(value_of(number, measure)) }
+  prove described(rest, contestants)
+    == pool.filter(number => quality.is_true_of(judged(number, rest), group))
+  if phrase.get(at - 1) is some(:negation) {
+    prove phrase[at - 1..][1..] == rest and phrase[at - 1..][2..] == phrase[at + 1..]
+    prove described(phrase[at - 1..], contestants)
+      == pool.filter(number => not described(rest, contestants).has(number))
+    prove every number in pool {
+      described(rest, contestants).has(number)
+        == quality.is_true_of(value_of(number, measure), group)
+    }
+  }
 }

@@ -32,6 +32,19 @@ test "a departure makes a description unique" {
   expect fitting(cards_of("square"), [7, 16]) == [16]
 }
 
+test "the order of the contestants doesn't change who fits" (
+  phrase: List<Card>,
+  numbers: List<Number>,
+) {
+  expect fitting(phrase, numbers).sorted() == fitting(phrase, numbers.sorted())
+}
+
+test "nothing fits once a card has let nobody through" {
+  quality = each(Quality.all)
+  expect fitting([:quality(quality), :quality(:square)], [7, 2]) == []
+  expect fitting([:negation, :quality(quality), :quality(:square)], [7, 2]) == []
+}
+
 test "fouls" {
   expect foul([], deck) == :empty
   expect foul(cards_of("largest, not, odd, prime"), deck) == :too_long
