@@ -29,7 +29,32 @@ pub fn Contest.new(remaining: [Number], human_hand: [Card], computer_hand: [Card
   Contest { remaining, human_hand, computer_hand }
 }
 
+pub spec fn is_full(hand: [Card]) -> Bool {
+  hand.size == hand_size and hand.all_distinct(card => card)
+}
+
+// The spent cards have gone, the others are kept, and a hand that was full is full again.
+spec fn is_refilled(before: [Card], spent: [Card], after: [Card]) -> Bool {
+  opaque
+  (every card in before { after.has(card) != spent.has(card) })
+    and if is_full(before) { is_full(after) }
+}
+
+// The player has drawn new cards for the spent ones, and the other player's hand is as it was.
+pub spec fn has_redrawn(player: Player, spent: [Card], before: Contest, after: Contest) -> Bool {
+  match player {
+    :human => is_refilled(before.human_hand, spent, after.human_hand)
+      and after.computer_hand == before.computer_hand
+    :computer => is_refilled(before.computer_hand, spent, after.computer_hand)
+      and after.human_hand == before.human_hand
+  }
+}
+
 pub fn Contest.deal(edit rng: Rng) -> Contest {
+  claim never panics
+  claim result.remaining.size == field_size and result.remaining.is_sorted()
+  claim is_full(result.human_hand) and is_full(result.computer_hand)
+
   numbers = List.filled_by(largest_number, index => Number(index + 1))
   field = rng.sample(numbers, field_size).sorted()
   Contest(field, rng.sample(deck, hand_size), rng.sample(deck, hand_size))
@@ -72,6 +97,8 @@ pub fn Contest.describe(edit self, player: Player, phrase: [Card], edit rng: Rng
     }
   }
 
+  claim if result is :disqualified(_) { has_redrawn(player, phrase, old self, self) }
+
   fits = fitting(phrase, @remaining)
   [number] = fits else return :failed(fits)
   at = @remaining.find(number) else panic("only a contestant can fit")
@@ -83,18 +110,67 @@ pub fn Contest.describe(edit self, player: Player, phrase: [Card], edit rng: Rng
 // Gives up a turn for a whole new hand.
 pub fn Contest.pass(edit self, player: Player, edit rng: Rng) {
   claim @remaining == old @remaining
+  claim has_redrawn(player, (old self).hand(player), old self, self)
 
   @redraw(player, copy @hand(player), edit rng)
 }
 
 // Each player draws from a deck of their own, and spent cards go back into it after the draw.
 fn Contest.redraw(edit self, player: Player, spent: [Card], edit rng: Rng) {
-  edit hand = match player {
-    :human => @human_hand
-    :computer => @computer_hand
-  }
+  proved require is_part_of(spent, @hand(player))
 
+  match player {
+    :human => refill(edit @human_hand, spent, edit rng)
+    :computer => refill(edit @computer_hand, spent, edit rng)
+  }
+}
+
+fn refill(edit hand: List<Card>, spent: [Card], edit rng: Rng) {
+  proved require is_part_of(spent, hand)
+
+  claim is_refilled(old hand, spent, hand)
+
+  proof enough_to_draw(hand, spent)
   stock = deck.filter(card => not hand.has(card))
   hand.retain(card => not spent.has(card))
-  hand.append(rng.sample(stock, spent.size))
+  drawn = rng.sample(stock, spent.size)
+  prove stock.all_distinct(card => card)
+  prove drawn.all_distinct(card => card)
+  prove every card in drawn { not (old hand).has(card) }
+  prove every card in hand { (old hand).has(card) and not drawn.has(card) }
+  prove if is_full(old hand) { hand.all_distinct(card => card) }
+  prove if is_full(old hand) { hand.size == hand_size - spent.size }
+  prove if is_full(old hand) { stock.size >= hand_size }
+  prove if is_full(old hand) { drawn.size == spent.size }
+  hand.append(drawn)
+  prove every card in old hand { hand.has(card) != spent.has(card) }
+  prove if is_full(old hand) { is_full(hand) }
+}
+
+spec fn is_part_of(spent: [Card], hand: [Card]) -> Bool {
+  spent == hand or (spent.all_distinct(card => card) and spent.all(card => hand.has(card)))
+}
+
+// Spending leaves a full hand short by just that many cards, and the deck can make them up.
+proof fn enough_to_draw(hand: [Card], spent: [Card]) {
+  require is_part_of(spent, hand)
+
+  claim if is_full(hand) {
+    hand.filter(card => not spent.has(card)).size == hand_size - spent.size
+      and deck.filter(card => not hand.has(card)).size >= hand_size
+  }
+
+  if is_full(hand) {
+    played = hand.filter(card => spent.has(card))
+    pigeonhole(played, card => card, spent)
+    pigeonhole(spent, card => card, played)
+    pigeonhole(deck.filter(card => hand.has(card)), card => card, hand)
+    in_or_out(deck, hand)
+    in_or_out(hand, spent)
+  }
+}
+
+proof fn in_or_out(pile: [Card], chosen: [Card]) {
+  claim pile.filter(card => chosen.has(card)).size + pile.filter(card => not chosen.has(card)).size
+    == pile.size
 }

@@ -2,7 +2,7 @@
 import random { Rng }
 import ./cards { Card, Number }
 import ./computer { Computer }
-import ./contest { Contest, Player, Verdict, survivors }
+import ./contest { Contest, Player, Verdict, has_redrawn, survivors }
 import ./description { fitting, foul }
 import ./search { works }
 
@@ -119,6 +119,10 @@ pub fn Game.human_describes(edit self, phrase: [Card]) -> Turn {
     }
   }
 
+  claim if succeeds and result is :described(_, :disqualified(_)) {
+    has_redrawn(:human, phrase, old @contest, @contest)
+  }
+
   // A failed description changes nothing, not even the computer's guesses.
   claim if succeeds and result is :described(_, :failed(_)) { identical(self, old self) }
 
@@ -135,6 +139,7 @@ pub fn Game.human_passes(edit self) -> Turn {
   require @contest.winner() is none
 
   claim result is :passed and @contest.remaining == old @contest.remaining
+  claim has_redrawn(:human, old @contest.human_hand, old @contest, @contest)
 
   @computer.watch(@contest, none)
   @contest.pass(:human, edit @rng)
@@ -159,6 +164,11 @@ pub fn Game.computer_plays(edit self) -> Turn {
   claim @contest.remaining == match result {
     :passed => old @contest.remaining
     :described(phrase, _) => survivors(phrase, old @contest.remaining)
+  }
+
+  claim match result {
+    :passed => has_redrawn(:computer, old @contest.computer_hand, old @contest, @contest)
+    :described(phrase, _) => has_redrawn(:computer, phrase, old @contest, @contest)
   }
 
   // It gives up a favorite of its own only if every description that works would.
