@@ -2,7 +2,7 @@
 import printf
 import random { Rng }
 import ./cards { Number }
-import ./contest { Contest }
+import ./contest { Contest, field_size, is_full }
 import ./game { Game }
 import ./guide
 import ./narration
@@ -11,6 +11,16 @@ import ./typing { Entry }
 type Stage = backing(Contest, Rng) | playing(Game) | over
 
 pub type Session { seed: u32, stage: Stage }
+  // Whenever it waits for a line, there's still a contest to play, and both hands are full.
+  claim match @stage {
+    :backing(contest, _) => contest.remaining.size == field_size and has_full_hands(contest)
+    :playing(game) => game.contest.remaining.size >= 2 and has_full_hands(game.contest)
+    :over => true
+  }
+
+spec fn has_full_hands(contest: Contest) -> Bool {
+  is_full(contest.human_hand) and is_full(contest.computer_hand)
+}
 
 pub fn Session.new(seed: u32) -> Session {
   var rng = random.new(seed)
@@ -26,6 +36,27 @@ pub fn Session.opening(self) -> List<Text> {
 
 pub fn Session.respond(edit self, line: Str) -> List<Text> {
   require not @is_over()
+
+  // It ends only on `quit`, or with a ceremony for the one number that's left.
+  claim @is_over() == (Session.leave called or narration.ceremony called)
+  claim before Session.leave(_) { typing.parse returned :command(:quit) }
+  claim before narration.ceremony(winner, game) { game.contest.remaining == [winner] }
+
+  // The players take turns. The computer misses one only if the human has ended the game.
+  claim Game.human_describes.calls.size + Game.human_passes.calls.size <= 1
+  claim Game.computer_plays.calls.size <= 1
+  claim before Game.computer_plays(_) {
+    Game.human_describes returned _ or Game.human_passes returned _
+  }
+
+  claim (Game.human_describes returned _ or Game.human_passes returned _)
+    == (Game.computer_plays called or narration.ceremony called)
+
+  // Any other line is free.
+  claim Game.start returned _
+    or Game.computer_plays called
+    or @is_over()
+    or identical(self, old self)
 
   entry = typing.parse(line) catch e {
     return @refuse("I don't know the word \"{printf.replace_control_chars(e.word)}\".")
