@@ -83,17 +83,30 @@ fn chosen_favorites(choices: [Int], contestants: [Number]) -> List<Number> {
 }
 
 pub fn Game.backer(self, number: Number) -> Player? {
+  claim (result == :human) == @human_favorites.has(number)
+  claim (result is none) == not (@human_favorites.has(number) or @computer.favorites.has(number))
+
   if @human_favorites.has(number) { return :human }
   if @computer.favorites.has(number) { :computer } else { none }
 }
 
 // How many of a player's favorites remain. That's public, since each is revealed as it leaves.
 pub fn Game.favorites_left(self, player: Player) -> Size {
+  // The computer is told the human's count, so it mustn't carry anything more.
+  claim result == match player {
+    :human => @contest.remaining.count(number => @human_favorites.has(number))
+    :computer => @contest.remaining.count(
+      number => @computer.favorites.has(number) and not @human_favorites.has(number)
+    )
+  }
+
   @contest.remaining.count(number => @backer(number) == player)
 }
 
 // Returns the computer's favorites once the game is over, and none until then.
 pub fn Game.revealed_favorites(self) -> List<Number>? {
+  claim if @contest.remaining.size > 1 { result is none } else { result == @computer.favorites }
+
   if @contest.winner() is none { none } else { @computer.favorites }
 }
 

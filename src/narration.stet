@@ -44,6 +44,10 @@ pub fn backing_prompt() -> Text {
 }
 
 pub fn turn_prompt(game: Game) -> Text {
+  claim if game.favorites_left(:computer) <= favorite_count {
+    result.starts_with("The computer has {game.favorites_left(:computer)} favorite")
+  }
+
   rivals = game.favorites_left(:computer).with_noun("favorite", "favorites")
   "The computer has {rivals} left. Play 1 to {length_limit} cards, or pass."
 }

@@ -1,0 +1,28 @@
+import random
+import ./helpers { cards_of }
+
+// The human backs 2, 7 and 9, which leaves 4, 20 and 33 for the computer.
+fn small_game() -> Game {
+  contest = Contest([2, 4, 7, 9, 20, 33], cards_of("smallest, largest, loneliest, even"), [])
+  Game.start(contest, [2, 7, 9], random.new(0))
+}
+
+test "the prompt counts the computer's favorites, and each is revealed as it leaves" {
+  var game = small_game()
+  for (label, news, left) in [
+    ("smallest", "2 is unique, and is disqualified. Ouch! It was one of yours.", "3 favorites"),
+    ("largest", "33 is unique, and is disqualified. It was one of the computer's!", "2 favorites"),
+    ("loneliest", "20 is unique, and is disqualified. It was one of the computer's!", "1 favorite"),
+    ("even", "4 is unique, and is disqualified. It was one of the computer's!", "0 favorites"),
+  ] {
+    before = game.contest.remaining
+    taken = game.human_describes(cards_of(label))
+    expect turn(:human, taken, before, game, 0)[1] == news
+    expect turn_prompt(game) == "The computer has {left} left. Play 1 to 3 cards, or pass."
+  }
+}
+
+test "a failure lists all that it fits, even the whole field" {
+  expect failure([2, 4, 6, 8, 10, 12, 14, 16, 18, 20, 22, 50])
+    == "That fits 12 contestants, so nobody leaves: 2 4 6 8 10 12 14 16 18 20 22 50."
+}
