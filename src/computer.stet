@@ -18,9 +18,13 @@ pub fn Computer.new(favorites: [Number]) -> Computer { Computer { favorites } }
 pub fn Computer.watch(edit self, before: Contest, removed: Number?) {
   claim @favorites == old @favorites
 
+  note_spared(edit @mercy, before, removed)
+}
+
+fn note_spared(edit mercy: Map<Number, F64>, before: Contest, removed: Number?) {
   weight = if removed is none { 2.0 } else { 1.0 }
   for number, share in temptations(before.human_hand, before.remaining) {
-    if removed != number { @mercy.get_or_insert(number, 0.0) += weight * share }
+    if removed != number { mercy.get_or_insert(number, 0.0) += weight * share }
   }
 }
 
@@ -87,4 +91,26 @@ fn temptations(hand: [Card], contestants: [Number]) -> Map<Number, F64> {
 
   total = ease.values().sum()
   Map.of_pairs(ease.map((number, amount) => (number, amount / total)))
+}
+
+// Its spoken guess can't give away its own favorites: they make no difference to what it learns
+// from a turn, or to whom it then suspects.
+pub proof fn guess_ignores_own_favorites(
+  computer: Computer,
+  favorites: List<Number>,
+  contest: Contest,
+  removed: Number?,
+) {
+  claim identical(after_watching(Computer { ..computer, favorites }, contest, removed), Computer {
+    ..after_watching(computer, contest, removed),
+    favorites,
+  })
+
+  claim Computer { ..computer, favorites }.prime_suspect(contest.remaining)
+    == computer.prime_suspect(contest.remaining)
+}
+
+fn after_watching(take computer: Computer, contest: Contest, removed: Number?) -> Computer {
+  computer.watch(contest, removed)
+  computer
 }

@@ -37,7 +37,7 @@ spec fn is_fair_backing(choices: [Int], contestants: [Number]) -> Bool {
 // Starts a game in which the human backs these numbers, and the computer is dealt some others.
 pub fn Game.start(contest: Contest, choices: [Int], take rng: Rng) -> Game {
   claim succeeds == is_fair_backing(choices, contest.remaining)
-  claim if succeeds { result.contest == contest }
+  claim if succeeds { result.contest == contest and result.accusation() is none }
   claim if succeeds {
     result.human_favorites.size == favorite_count
       and every number: Number { result.human_favorites.has(number) == choices.has(number) }
@@ -112,6 +112,12 @@ pub fn Game.revealed_favorites(self) -> List<Number>? {
 
 // The number that the computer says it suspects.
 pub fn Game.accusation(self) -> Number? {
+  // It says what it suspects even if that's a favorite of its own, or its silence would tell.
+  claim if @favorites_left(:human) > 0 { result == @computer.prime_suspect(@contest.remaining) }
+  claim if result is some(number) {
+    @contest.remaining.has(number) and @favorites_left(:human) > 0
+  }
+
   if @favorites_left(:human) == 0 { none } else { @computer.prime_suspect(@contest.remaining) }
 }
 

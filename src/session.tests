@@ -1,3 +1,5 @@
+import ./search { attacks }
+
 // Seed 1 deals 10 12 22 24 27 30 32 36 37 45 48 49, and gives the human threefold, square, middle,
 // loneliest, last digit and not.
 fn started() -> Session {
@@ -75,4 +77,61 @@ test "every line of a game fits in 80 columns" (seed: u32) {
   for line in ["help", "cards", "facts", backing] { lines.append(session.respond(line)) }
   while not session.is_over() { lines.append(session.respond("pass")) }
   expect lines.filter(line => line.size > 80) == []
+}
+
+fn Session.game(self) -> Game {
+  :playing(game) = @stage else panic("no game is being played")
+  game
+}
+
+fn backed(seed: u32, favorites: [Number]) -> Session {
+  var session = Session(seed)
+  _ = session.respond(favorites.map(number => "{number}").join(" "))
+  session
+}
+
+fn Session.rivals(self) -> List<Number> {
+  @game().contest.remaining.filter(number => @game().backer(number) == :computer)
+}
+
+// Two sittings of one deal, in which one of the human's favorites differs, and none of the
+// computer's does.
+fn twins(seed: u32, edit dice: Rng) -> (Session, Session) {
+  field = Session(seed).view().0.remaining
+  common = dice.sample(field, 2)
+  loop {
+    pair = dice.sample(field.filter(number => not common.has(number)), 2)
+    (one, other) = (backed(seed, common + [pair[0]]), backed(seed, common + [pair[1]]))
+    if one.rivals() == other.rivals() { return (one, other) }
+  }
+}
+
+// A pass, a single card that may well fail, or a description that works.
+fn any_move(contest: Contest, edit dice: Rng) -> Text {
+  if dice.chance(0.2) { return "pass" }
+  if dice.chance(0.2) { return contest.human_hand[0].label() }
+  attack = dice.choice(attacks(contest.human_hand, contest.remaining)) else return "pass"
+  attack.phrase.map(card => card.label()).join(" ")
+}
+
+fn without_stars(lines: [Text]) -> List<Text> { lines.map(line => line.replace("*", "")) }
+
+test "until a favorite leaves, backing it changes nothing that's printed but its star" (seed: u32) {
+  var dice = random.stream(seed, 1)
+  sessions = twins(seed, edit dice)
+  var one = sessions.0, other = sessions.1
+  secrets =
+    one.view().0.remaining.filter(number => one.view().1.has(number) != other.view().1.has(number))
+  while not one.is_over() {
+    line = any_move(one.game().contest, edit dice)
+    (reply, other_reply) = (without_stars(one.respond(line)), without_stars(other.respond(line)))
+    revealed_at =
+      reply.find_where(text => secrets.any(number => text.starts_with("{number} is unique")))
+    if revealed_at is some(at) {
+      expect reply[..at] == other_reply[..at]
+      return
+    }
+
+    expect reply == other_reply
+  }
 }
