@@ -1,7 +1,8 @@
 #!/usr/bin/env python3
 """Plays whole games against the built program, and checks what it prints against a second referee.
 
-This shares no code with the program, and knows only what a player sees.
+This shares no code with the program, and knows only what a player sees. Once the contest has begun,
+it accounts for every line, so that a stray one can't give a secret away.
 """
 import itertools
 import os
@@ -10,6 +11,11 @@ import re
 from subprocess import PIPE, Popen
 
 GAMES = 300
+HUMAN, COMPUTER = 0, 1
+
+# The games have to reach each of these.
+EVENTS = {"a win", "a loss", "a draw", "none fits", "too many fit", "the computer guesses",
+          "the computer passes"}
 
 
 def gap(value, group):
@@ -86,61 +92,163 @@ def exchange(program, line=None):
     return text
 
 
-def check_description(cards, field, report):
-    """Checks the report of a description, and returns the contestants that should be left."""
-    fits = fitting(cards, field)
-    if len(fits) == 1:
-        assert numbers(find(r"^(\d+) is unique", report)) == fits, report
-        return [n for n in field if n not in fits]
-    assert "is unique" not in report, report
-    assert numbers(find(r"^That fits .* nobody leaves(.*)", report)) == fits, report
-    return field
+def spaced(field):
+    return " ".join(map(str, field))
 
 
-def check_computer(hand, field, report, seen):
-    phrases = legal_phrases(hand)
-    if "It passes" in report:
-        seen.add("the computer passes")
-        assert all(len(fitting(cards, field)) != 1 for cards in phrases.values()), report
-        return field
-    left = check_description(phrases[find(r'^The computer says: "(.*)"', report)], field, report)
-    assert len(left) == len(field) - 1, report
-    return left
+def working(cards, field):
+    """The lines that show a description narrowing the field."""
+    tails = [cards[at:] for at in reversed(range(len(cards)))
+             if cards[at] not in MEASURES and cards[at - 1:at] != ("not",)]
+    lines = [f"  {' '.join(tail)}: {spaced(fitting(tail, field)) or 'none'}" for tail in tails]
+    return lines if len(lines) > 1 else []
 
 
-def check_ending(winner, mine, transcript, seen):
-    assert f"Only {winner} remains." in transcript and f"\n{winner} is disqualified." in transcript
-    theirs = numbers(find(r"the computer had (.*)", transcript))
-    assert len(set(mine + theirs)) == 6
-    for number, remark in re.findall(r"(\d+) is unique, and is disqualified. (.*)", transcript):
-        assert ("yours" in remark) == (int(number) in mine)
-        assert ("computer's" in remark) == (int(number) in theirs)
-    outcome = "You win" if winner in mine else "computer wins" if winner in theirs else "a draw"
-    assert outcome in transcript, transcript
-    seen.add(outcome)
+def read_hands(text):
+    hands = [find(rf"^{label}: +(.*)", text).split(", ") for label in ("Your cards", "Computer's")]
+    for hand in hands:
+        assert len(hand) == len(set(hand) & {*QUALITIES, *MEASURES, "not"}) == 6, text
+    return hands
 
 
-def play(program, dice, seen):
-    field = numbers(find(r"^Contestants:(.*)", exchange(program)))
+class Referee:
+    """Follows one game, and adds each kind of event that it meets to `seen`."""
+
+    def __init__(self, field, hands, mine, seen):
+        self.dealt = self.field = field
+        self.hands = hands
+        self.spent = [(), ()]
+        self.mine = mine
+        self.revealed = []  # the computer's favorites that have left
+        self.spared = set()  # the numbers that the human could have removed, and didn't
+        self.seen = seen
+
+    def attacks(self, player):
+        """Maps the wording of each description that works to the number that it removes."""
+        return {wording: fits[0] for wording, cards in legal_phrases(self.hands[player]).items()
+                if len(fits := fitting(cards, self.field)) == 1}
+
+    def prompt(self):
+        left = ["3 favorites", "2 favorites", "1 favorite", "0 favorites"][len(self.revealed)]
+        return f"The computer has {left} left. Play 1 to 3 cards, or pass."
+
+    def check_table(self, text):
+        hands = read_hands(text)
+        for before, spent, after in zip(self.hands, self.spent, hands):
+            assert set(before) - set(after) == set(spent), text
+        self.hands, self.spent = hands, [(), ()]
+        contestants, _, _, prompt = text.splitlines()
+        starred = [f"{n}*" if n in self.mine else f"{n}" for n in self.field]
+        assert contestants == "Contestants: " + "  ".join(starred), text
+        assert prompt == self.prompt(), text
+
+    def check_description(self, player, wording, lines):
+        cards = legal_phrases(self.hands[player])[wording]
+        fits = fitting(cards, self.field)
+        speaker = "You say" if player == HUMAN else "The computer says"
+        opening = [f'{speaker}: "{wording}".'] + working(cards, self.field)
+        assert lines[:len(opening)] == opening, lines
+        verdict = lines[len(opening):]
+        if len(fits) == 1:
+            news, remark = verdict
+            assert numbers(remark) == [], lines
+            self.check_departure(fits[0], news)
+            self.spent[player] = cards
+        elif fits:
+            self.seen.add("too many fit")
+            listing = f"That fits {len(fits)} contestants, so nobody leaves: {spaced(fits)}."
+            assert verdict == [listing], lines
+        else:
+            self.seen.add("none fits")
+            assert verdict == ["That fits no contestant, so nobody leaves."], lines
+
+    def check_departure(self, number, news):
+        backing = find(rf"^{number} is unique, and is disqualified\. (.*)", news)
+        if number in self.mine:
+            assert backing == "Ouch! It was one of yours.", news
+        elif backing == "It was one of the computer's!":
+            self.revealed.append(number)
+        else:
+            assert backing == "Nobody had backed it.", news
+        self.field = [n for n in self.field if n != number]
+
+    def check_human(self, line, report):
+        attacks = self.attacks(HUMAN)
+        if line == "pass" or line in attacks:
+            self.spared.update(attacks.values())
+        if line == "pass":
+            assert report == "You pass, and draw a new hand.", report
+            self.spent[HUMAN] = self.hands[HUMAN]
+        else:
+            self.check_description(HUMAN, line, report.splitlines())
+
+    def check_computer(self, report):
+        lines = report.splitlines()
+        suspects = self.spared & set(self.field)
+        if suspects and set(self.mine) & set(self.field):
+            self.seen.add("the computer guesses")
+            guesses = [f'The computer narrows its eyes. "I think you\'re fond of {n}."'
+                       for n in suspects]
+            assert lines.pop(0) in guesses, report
+        if attacks := self.attacks(COMPUTER):
+            wording = find(r'^The computer says: "(.*)"', report)
+            assert wording in attacks, report
+            self.check_description(COMPUTER, wording, lines)
+        else:
+            self.seen.add("the computer passes")
+            assert lines == [
+                "The computer has no description that works. It passes, and draws a new hand."
+            ], report
+            self.spent[COMPUTER] = self.hands[COMPUTER]
+
+    def check_ending(self, text, seed):
+        [winner] = self.field
+        theirs = numbers(find(r"the computer had (.*)", text))
+        assert len(theirs) == len(set(theirs) & (set(self.dealt) - set(self.mine))) == 3, text
+        assert set(theirs) - {winner} == set(self.revealed), text
+        if winner in self.mine:
+            event, outcome = "a win", f"You backed {winner}. You win!"
+        elif winner in theirs:
+            event, outcome = "a loss", f"The computer backed {winner}. The computer wins."
+        else:
+            event, outcome = "a draw", f"Nobody backed {winner}, so it's a draw. How fittingly dull."
+        self.seen.add(event)
+        assert text.splitlines() == [
+            f"Only {winner} remains. {winner} wins the Dullest Number Prize!",
+            "That makes it the only number ever to win, which is remarkable.",
+            f"{winner} is disqualified.",
+            "",
+            f"You had {spaced(sorted(self.mine))}, and the computer had {spaced(theirs)}.",
+            outcome,
+            f"To play this deal again, use --seed {seed}.",
+        ], text
+
+
+def play(program, seed, seen):
+    dice = random.Random(seed)
+    opening = exchange(program)
+    field = numbers(find(r"^Contestants:([ \d]*)$", opening))
+    assert len(field) == len(set(field) & set(range(1, 51))) == 12, opening
     mine = dice.sample(field, 3)
-    transcript = text = exchange(program, " ".join(map(str, mine)))
-    while len(field) > 1:
-        assert numbers(find(r"^Contestants:(.*)", text)) == field, text
-        hand = find(r"^Your cards: +(.*)", text).split(", ")
-        rival_hand = find(r"^Computer's: +(.*)", text).split(", ")
-        assert len(set(hand)) == len(set(rival_hand)) == 6, text
+    referee = Referee(field, read_hands(opening), mine, seen)
+    _, table = exchange(program, spaced(mine)).split("\n\n")
+    while len(referee.field) > 1:
+        referee.check_table(table)
 
-        phrases = legal_phrases(hand)
-        good = [w for w, c in phrases.items() if len(f := fitting(c, field)) == 1 and f[0] not in mine]
-        line = dice.choice(dice.choice([good, good, good, list(phrases), []]) or ["pass"])
-        text = exchange(program, line)
-        transcript += text
-        reports = text.split("\n\n")
-        if line != "pass":
-            field = check_description(phrases[line], field, reports[0])
-        if len(field) > 1:
-            field = check_computer(rival_hand, field, reports[1], seen)
-    check_ending(field[0], mine, transcript, seen)
+        # A card that isn't held is refused, and the table stays as it was.
+        card = dice.choice([card for card in QUALITIES if card not in referee.hands[HUMAN]])
+        assert exchange(program, card) == f'You don\'t hold "{card}".\n{referee.prompt()}\n'
+        assert exchange(program, "") == "\n" + table
+
+        legal = list(legal_phrases(referee.hands[HUMAN]))
+        good = [wording for wording, target in referee.attacks(HUMAN).items() if target not in mine]
+        line = dice.choice(dice.choice([good, good, good, legal, []]) or ["pass"])
+        reports = exchange(program, line).split("\n\n")
+        referee.check_human(line, reports.pop(0))
+        if len(referee.field) > 1:
+            referee.check_computer(reports.pop(0))
+        table = "\n\n".join(reports)  # or the ceremony, which has two paragraphs
+    referee.check_ending(table, seed)
 
 
 def main():
@@ -149,9 +257,9 @@ def main():
         print("seed", seed)
         command = [os.environ["PROGRAM"], "--seed", str(seed)]
         with Popen(command, stdin=PIPE, stdout=PIPE, text=True) as program:
-            play(program, random.Random(seed), seen)
+            play(program, seed, seen)
         assert program.returncode == 0
-    assert seen == {"You win", "computer wins", "a draw", "the computer passes"}, seen
+    assert seen == EVENTS, seen
 
 
 main()
