@@ -37,6 +37,10 @@ pub fn Session.opening(self) -> List<Text> {
 pub fn Session.respond(edit self, line: Str) -> List<Text> {
   require not @is_over()
 
+  // The other claims say nothing of a call that panics. Only the search for descriptions recurses,
+  // once for each card of the length limit.
+  claim never panics except ["deep recursion"]
+
   // It ends only on `quit`, or with a ceremony for the one number that's left.
   claim @is_over() == (Session.leave called or narration.ceremony called)
   claim before Session.leave(_) { typing.parse returned :command(:quit) }
