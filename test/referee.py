@@ -4,6 +4,7 @@
 This shares no code with the program, and knows only what a player sees. Once the contest has begun,
 it accounts for every line, so that a stray one can't give a secret away.
 """
+import functools
 import itertools
 import os
 import random
@@ -18,6 +19,7 @@ EVENTS = {"a win", "a loss", "a draw", "none fits", "too many fit", "the compute
           "the computer passes"}
 
 
+@functools.lru_cache
 def gap(value, group):
     others = list(group)
     others.remove(value)
@@ -47,6 +49,7 @@ MEASURES = {
 }
 
 
+@functools.lru_cache
 def legal_phrases(hand):
     """Maps the wording of each description that the hand can make to its cards."""
     phrases = {}
@@ -64,10 +67,12 @@ def fitting(cards, field):
     if cards[0] in MEASURES:
         return fitting(cards[1:], field)
     if cards[0] == "not":
-        return [n for n in fitting(cards[2:], field) if n not in fitting(cards[1:], field)]
+        excluded = fitting(cards[1:], field)
+        return [n for n in fitting(cards[2:], field) if n not in excluded]
     pool = fitting(cards[1:], field)
     measure = next((MEASURES[card] for card in cards if card in MEASURES), int)
-    return [n for n in pool if QUALITIES[cards[0]](measure(n), [measure(m) for m in pool])]
+    group = tuple(map(measure, pool))
+    return [n for n in pool if QUALITIES[cards[0]](measure(n), group)]
 
 
 def numbers(text):
@@ -105,7 +110,8 @@ def working(cards, field):
 
 
 def read_hands(text):
-    hands = [find(rf"^{label}: +(.*)", text).split(", ") for label in ("Your cards", "Computer's")]
+    hands = [tuple(find(rf"^{label}: +(.*)", text).split(", "))
+             for label in ("Your cards", "Computer's")]
     for hand in hands:
         assert len(hand) == len(set(hand) & {*QUALITIES, *MEASURES, "not"}) == 6, text
     return hands
