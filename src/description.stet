@@ -136,9 +136,6 @@ pub proof fn opposites_divide_the_pool(quality: Quality, rest: [Card], contestan
     fitting([Card.quality(quality)] + rest, contestants).has(number)
       != fitting([Card.negation, :quality(quality)] + rest, contestants).has(number)
   }
-
-  prove ([Card.negation, :quality(quality)] + rest)[1..] == [Card.quality(quality)] + rest
-  prove ([Card.negation, :quality(quality)] + rest)[2..] == rest
 }
 
 // Narrowing takes in one more card of the phrase, or two if it's negated.
@@ -162,7 +159,6 @@ proof fn narrowing_follows_phrase(
   }
 
   rest = phrase[at..]
-  prove rest[1..] == phrase[at + 1..]
   prove every number: Number { value_of(number, measure) == judged(number, rest) }
   group = pool.map(number => value_of(number, measure))
   prove group == pool.map(number => judged(number, rest))
@@ -170,7 +166,6 @@ proof fn narrowing_follows_phrase(
   prove described(rest, contestants)
     == pool.filter(number => quality.is_true_of(judged(number, rest), group))
   if phrase.get(at - 1) is some(:negation) {
-    prove phrase[at - 1..][1..] == rest and phrase[at - 1..][2..] == phrase[at + 1..]
     prove described(phrase[at - 1..], contestants)
       == pool.filter(number => not described(rest, contestants).has(number))
     prove every number in pool {

@@ -70,8 +70,6 @@ fn chosen_favorites(choices: [Int], contestants: [Number]) -> List<Number> {
   var backed = List<Number>()
   for at, choice in choices {
     invariant backed.size == at and every i in 0..at { backed[i] == choices[i] }
-    invariant backed.all_distinct(number => number)
-    invariant every number in backed { contestants.has(number) }
 
     number =
       contestants.first_where(each => each == choice) else fail BadBacking.not_a_contestant(choice)
