@@ -43,8 +43,15 @@ pub fn Session.respond(edit self, line: Str) -> List<Text> {
 
   // It ends only on `quit`, or with a ceremony for the one number that's left.
   claim @is_over() == (Session.leave called or narration.ceremony called)
-  claim before Session.leave(_) { typing.parse returned :command(:quit) }
+  claim (Session.leave called) == (typing.parse returned :command(:quit))
   claim before narration.ceremony(winner, game) { game.contest.remaining == [winner] }
+
+  // A backing, a description or a pass reaches the game whenever it's the time for one.
+  claim (Game.start called) == (old @stage is :backing(_, _) and typing.parse returned :numbers(_))
+  claim (Game.human_describes called)
+    == (old @stage is :playing(_) and typing.parse returned :phrase(_))
+  claim (Game.human_passes called)
+    == (old @stage is :playing(_) and typing.parse returned :command(:pass))
 
   // The players take turns. The computer misses one only if the human has ended the game.
   claim Game.human_describes.calls.size + Game.human_passes.calls.size <= 1
