@@ -63,7 +63,10 @@ pub fn Session.respond(edit self, line: Str) -> List<Text> {
   claim (Game.human_describes returned _ or Game.human_passes returned _)
     == (Game.computer_plays called or narration.ceremony called)
 
-  // Any other line is free.
+  // The guess that's said aloud is the computer's own.
+  claim before narration.accusation(number) { last Game.accusation returned some(number) }
+
+  // A line that isn't a backing, a move or `quit` changes nothing.
   claim Game.start returned _
     or Game.computer_plays called
     or @is_over()
