@@ -30,4 +30,5 @@ SPEC.md leaves these open. Each has the answer that the program gives today.
 - A failed description doesn't change the computer's guesses.
 - The guess that the computer says aloud comes only from your play. It may name one of the computer's
   own favorites, since avoiding those would give them away.
-- The end of input is the same as `quit`. However a game ends, it prints its seed and exits with 0.
+- The end of input is the same as `quit`. A game that's finished or quit prints its seed and exits
+  with 0. If the input can't be read, the program says why and exits with 1.

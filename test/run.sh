@@ -16,3 +16,9 @@ seed=$(sed -n 's/.*--seed \([0-9]*\)\./\1/p' first)
 grep -q "I don't know the word" out
 grep -q 'A description has at most 3 cards' out
 grep -q '^49 is unique' out
+
+# Input that can't be read is an error, and isn't taken for the end of input.
+status=0
+"$PROGRAM" --seed 1 < . > out 2> errors || status=$?
+[ "$status" -eq 1 ]
+grep -q '^dullest: .*standard input' errors
