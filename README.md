@@ -39,17 +39,41 @@ also tries to keep company for its own favorites, and you can do the same: while
 `square` alone can't touch either.
 
 ## What's proved, and what's tested
-Proved, for every position:
-- A description removes a number if and only if it fits exactly one, and then only that number
-  leaves. Otherwise the referee returns everything that it fits, and nothing changes.
-- A phrase is accepted if and only if it's grammatical, has one to three cards, and uses only cards
-  in that player's hand, once each. That goes for the computer too.
-- The computer passes only when no such phrase works, and the ones that it plays never fail. It
-  chooses a favorite of its own only when every phrase that works would remove one.
-- Once the computer has been dealt its favorites, which of the others you back makes no difference
-  to what it learns, guesses or plays, except for how many of them remain.
+Proved, for every deal and position:
+- **What a phrase fits.** It fits just the contestants that its cards describe, and none twice. The
+  meanings are `Quality.is_true_of` in src/cards.stet and `described` in src/description.stet.
+- **Who leaves.** On either player's turn, a description removes a number if and only if it fits
+  exactly one, and then only that number leaves. Otherwise the verdict has everything that it fits,
+  and nothing changes. A pass removes nobody.
+- **What can be played.** A phrase is accepted if and only if it's grammatical, is within the length
+  limit, and uses only cards in that player's hand, once each. That goes for the computer too.
+- **The cards.** A deal has a full field of different numbers, and each hand is always full, with no
+  card twice. A description that works replaces just its own cards, and a pass the whole hand. The
+  other player's hand stays as it was.
+- **The favorites.** You can back any three different contestants, and nothing else. The computer
+  gets three of the others, and no turn changes them. The prompt says how many of its remain.
+- **The computer's play.** It passes only when no phrase that it may play works, and the ones that it
+  plays never fail. It removes a favorite of its own only when every phrase that works would.
+- **Your secret.** Once the computer has been dealt its favorites, which of the others you back makes
+  no difference to what it starts out knowing. With the same random draws, nor does it change what
+  the computer guesses, plays or remembers after either player's turn, except for how many of yours
+  remain.
+- **Its secret.** The guess that it says aloud is its own, and after the same play would be the same
+  whichever numbers it backed.
+- **Turns and the ending.** The computer takes one turn after each of yours, unless yours ended the
+  game. Play goes on until you quit or one number is left, and the ceremony is for that number. A
+  refused line or a look-up changes nothing.
+- **No crash.** Working out the reply to a line never panics, given enough memory and stack.
 
-Those proofs all rely on one function to say which numbers a phrase fits, and that's only tested. So
-are dealing, reading what you type, printing, the ending, and how well the computer plays. Besides
-the examples, test/referee.py plays 300 games against the built program, and checks each turn with
-its own version of the rules. That the contestants are all different is checked at each deal.
+The proofs stop there, and these are only tested:
+- Reading what you type, and the session's handing of it to the game and keeping the result.
+- All that's printed, apart from the prompt's count. That includes a failed description's list, who
+  is said to have won, the winner's disqualification, and that no line gives a favorite away.
+- That what you back leaves no trace in the random generator at the start.
+- The sizes, which the claims share with the code: 12 contestants from 1 to 50, hands of 6, 3
+  favorites and a length limit of 3.
+- The opening, the end of input and the exit codes, that a game does finish, and how well the
+  computer plays.
+
+Besides the examples, test/referee.py plays 300 games against the built program, and checks each
+turn's lines with its own version of the rules. Nothing checks that the random draws are even.
