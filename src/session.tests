@@ -57,6 +57,13 @@ test "a line that can't be played doesn't cost the turn" {
   expect_refusal(started(), "x\u{1b}y", "I don't know the word \"x\u{fffd}y\".")
 }
 
+test "a typo is blamed on the word that has it" {
+  expect_refusal(Session(1), "22 30 4o", "I don't know the word \"4o\".")
+  expect_refusal(Session(1), "22, 30 and 45", "I don't know the word \"and\".")
+  expect_refusal(started(), "square last digt", "I don't know the word \"digt\".")
+  expect_refusal(started(), "help me", "I don't know the word \"me\".")
+}
+
 test "looking something up is free, before and during the contest" {
   var session = each(Session(1), started())
   situation = session.situation()
