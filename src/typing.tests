@@ -23,6 +23,31 @@ test "an unknown word is named" {
   expect parse("7 prime") fails UnknownWord { word: "7" }
 }
 
+// Every word that the game shows or takes.
+fn vocabulary() -> List<Text> {
+  lines: List<Text> = deck.map(card => card.label())
+    + Command.all.map(command => copy command.name)
+    + ["the number 7 22 50"]
+  lines.flat_map(line => line.words().map(word => copy word))
+}
+
+fn known_words(picks: [u8]) -> List<Text> {
+  words = vocabulary()
+  picks.map(pick => words[pick % words.size])
+}
+
+fn word_called_unknown(words: [Text]) -> Text? {
+  _ = parse(words.join(" ")) catch e { return e.word }
+  none
+}
+
+test "a word is called unknown if and only if it is" (before: List<u8>, after: List<u8>) {
+  expect word_called_unknown(known_words(before) + known_words(after)) is none
+
+  typo: Text = "{known_words(before).last() else ""}z"
+  expect word_called_unknown(known_words(before) + [typo] + known_words(after)) == typo
+}
+
 test "no line makes it panic" (line: Text) {
   _ = parse(line) catch _ {}
 }
