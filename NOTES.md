@@ -25,6 +25,7 @@ SPEC.md leaves these open. Each has the answer that the program gives today.
 - Each player draws at random from a deck of their own, which has one of each card. A card that was
   just spent can't come back in that same draw.
 - A line that isn't a legal description is refused with the reason, and doesn't cost the turn.
+  If it has a word that the game doesn't know, the reason names the first such word.
 - Case, commas, hyphens, square brackets and the words "the" and "number" are ignored in a
   description. A blank line shows the table again.
 - A failed description doesn't change the computer's guesses.

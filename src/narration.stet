@@ -1,8 +1,10 @@
 // Puts the game into words. Each function returns whole lines.
+import printf
 import ./cards { Card, Number, deck }
 import ./contest { Contest, Player, Verdict }
 import ./description { Foul, fitting, length_limit }
 import ./game { BadBacking, Game, Turn, favorite_count }
+import ./typing { BadWord }
 
 // The judges work through these, one for each departure.
 const remarks: List<Text> = [
@@ -50,6 +52,13 @@ pub fn turn_prompt(game: Game) -> Text {
 
   rivals = game.favorites_left(:computer).with_noun("favorite", "favorites")
   "The computer has {rivals} left. Play 1 to {length_limit} cards, or pass."
+}
+
+pub fn bad_word(reason: BadWord) -> Text {
+  match reason {
+    :unknown(word) => "I don't know the word \"{printf.replace_control_chars(word)}\"."
+    :misplaced(word) => "I can't make sense of \"{word}\" there."
+  }
 }
 
 pub fn bad_backing(reason: BadBacking) -> Text {

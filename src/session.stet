@@ -1,5 +1,4 @@
 // One sitting at the terminal: it takes each line that's typed, and returns the lines to print.
-import printf
 import random { Rng }
 import ./cards { Number }
 import ./contest { Contest, field_size, is_full }
@@ -72,9 +71,7 @@ pub fn Session.respond(edit self, line: Str) -> List<Text> {
     or @is_over()
     or identical(self, old self)
 
-  entry = typing.parse(line) catch e {
-    return @refuse("I don't know the word \"{printf.replace_control_chars(e.word)}\".")
-  }
+  entry = typing.parse(line) catch e { return @refuse(narration.bad_word(e)) }
 
   match entry {
     :blank => @situation()

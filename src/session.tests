@@ -53,6 +53,7 @@ test "a line that can't be played doesn't cost the turn" {
     "last digit",
     "\"last digit\" needs a quality before it, as in \"odd last digit\".",
   )
+  expect_refusal(started(), "square last", "I can't make sense of \"last\" there.")
   expect_refusal(started(), "37", "Describe a number with your cards. You can't just name it.")
   expect_refusal(started(), "x\u{1b}y", "I don't know the word \"x\u{fffd}y\".")
 }

@@ -11,7 +11,8 @@ pub table Command | purpose: Str {
 
 pub type Entry = blank | command(Command) | numbers(List<Int>) | phrase(List<Card>)
 
-pub data UnknownWord { word: Text }
+// Why a line can't be read. A misplaced word is one that would do in some other line.
+pub type BadWord = unknown(Text) | misplaced(Text)
 
 // The brackets let a card be typed as it's shown, and the hyphen allows "digit-sum".
 const separators = ascii_set(" \t,[]-")
@@ -34,15 +35,27 @@ pub fn parse(line: Str) -> Entry {
 }
 
 fn parse_cards(words: [Str]) -> List<Card> {
-  var phrase = List<Card>(), at = 0
+  var phrase = List<Card>(), leftovers = List<Str>(), at = 0
   while at < words.size {
-    card = deck.first_where(card => begins_with(words[at..], card))
-      else fail UnknownWord { word: words[at] }
-    phrase.push(card)
-    at += word_count(card)
+    if deck.first_where(card => begins_with(words[at..], card)) is some(card) {
+      phrase.push(card)
+      at += word_count(card)
+    } else {
+      leftovers.push(words[at])
+      at += 1
+    }
   }
 
+  // A typo comes first, since it can strand the good words before it, as in "last digt".
+  if leftovers.first_where(word => not is_known(word)) is some(word) { fail BadWord.unknown(word) }
+  if leftovers.first() is some(word) { fail BadWord.misplaced(word) }
   phrase
+}
+
+fn is_known(word: Str) -> Bool {
+  word.to_int() is not none
+    or Command.from_name(word) is not none
+    or deck.any(card => card.label().words().has(word))
 }
 
 fn word_count(card: Card) -> Size { card.label().words().count() }

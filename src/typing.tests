@@ -16,11 +16,11 @@ test "commands, numbers and blank lines" {
   expect parse(each("", " \t")) == :blank
 }
 
-test "an unknown word is named" {
-  expect parse("largest dull prime") fails UnknownWord { word: "dull" }
-  expect parse("largest digit") fails UnknownWord { word: "digit" }
-  expect parse("pass prime") fails UnknownWord { word: "pass" }
-  expect parse("7 prime") fails UnknownWord { word: "7" }
+test "an unknown or misplaced word is named" {
+  expect parse("largest dull prime") fails :unknown("dull")
+  expect parse("largest digit") fails :misplaced("digit")
+  expect parse("pass prime") fails :misplaced("pass")
+  expect parse("7 prime") fails :misplaced("7")
 }
 
 // Every word that the game shows or takes.
@@ -37,7 +37,10 @@ fn known_words(picks: [u8]) -> List<Text> {
 }
 
 fn word_called_unknown(words: [Text]) -> Text? {
-  _ = parse(words.join(" ")) catch e { return e.word }
+  _ = parse(words.join(" ")) catch e {
+    if e is :unknown(word) { return word }
+  }
+
   none
 }
 
