@@ -28,6 +28,11 @@ test "a description may fit nothing" {
   ]
 }
 
+test "a hyphen inside a card's name is ignored" {
+  var session = started()
+  expect session.respond("not three-fold square")[0] == "You say: \"not threefold square\"."
+}
+
 // Expects the line to get this reply, and to leave the game as it was.
 fn expect_refusal(take session: Session, line: Str, reply: Str) {
   before = session
