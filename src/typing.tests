@@ -10,6 +10,16 @@ test "case, punctuation and filler words don't matter" {
   expect parse(line) == :phrase(cards_of("largest, digit sum"))
 }
 
+test "punctuation is ignored wherever it falls among the cards" (first: Card, rest: List<Card>) {
+  phrase = [first] + rest.first_items(2)
+  line = phrase.map(card => card.label()).join(" ")
+  for at in 0..=line.size {
+    for mark in [",", "-", "[", "]"] {
+      expect parse("{line[..at]}{mark}{line[at..]}") == :phrase(phrase)
+    }
+  }
+}
+
 test "commands, numbers and blank lines" {
   expect parse(" PASS ") == :command(:pass)
   expect parse("7, 12 -3") == :numbers([7, 12, -3])
