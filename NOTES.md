@@ -27,7 +27,7 @@ SPEC.md leaves these open. Each has the answer that the program gives today.
 - A line that isn't a legal description is refused with the reason, and doesn't cost the turn.
   If it has a word that the game doesn't know, the reason names the first such word.
 - Case, commas, hyphens, square brackets and the words "the" and "number" are ignored in a
-  description. A blank line shows the table again.
+  description, and so is the spacing within a card's name. A blank line shows the table again.
 - A failed description doesn't change the computer's guesses.
 - The guess that the computer says aloud comes only from your play. It may name one of the computer's
   own favorites, since avoiding those would give them away.

@@ -37,9 +37,9 @@ pub fn parse(line: Str) -> Entry {
 fn parse_cards(words: [Str]) -> List<Card> {
   var phrase = List<Card>(), leftovers = List<Str>(), at = 0
   while at < words.size {
-    if deck.first_where(card => begins_with(words[at..], card)) is some(card) {
+    if leading_card(words[at..]) is some((card, word_count)) {
       phrase.push(card)
-      at += word_count(card)
+      at += word_count
     } else {
       leftovers.push(words[at])
       at += 1
@@ -58,8 +58,17 @@ fn is_known(word: Str) -> Bool {
     or deck.any(card => card.label().words().has(word))
 }
 
-fn word_count(card: Card) -> Size { card.label().words().count() }
+// Returns the card that the words begin with, and how many of them spell it. It doesn't matter
+// where they break, so "three-fold" and "digitsum" both do.
+fn leading_card(words: [Str]) -> (Card, Size)? {
+  var letters = ""
+  for at, word in words {
+    letters.add(word)
+    card = try deck.first_where(card => spelling(card).starts_with(letters))
+    if spelling(card) == letters { return (card, at + 1) }
+  }
 
-fn begins_with(words: [Str], card: Card) -> Bool {
-  words.first_items(word_count(card)).join(" ") == card.label()
+  none
 }
+
+fn spelling(card: Card) -> Text { card.label().replace(" ", "") }

@@ -10,6 +10,10 @@ test "case, punctuation and filler words don't matter" {
   expect parse(line) == :phrase(cards_of("largest, digit sum"))
 }
 
+test "a card's name may be split or run together" {
+  expect parse("three fold digitsum") == :phrase(cards_of("threefold, digit sum"))
+}
+
 test "punctuation is ignored wherever it falls among the cards" (first: Card, rest: List<Card>) {
   phrase = [first] + rest.first_items(2)
   line = phrase.map(card => card.label()).join(" ")
