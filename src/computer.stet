@@ -93,24 +93,7 @@ fn temptations(hand: [Card], contestants: [Number]) -> Map<Number, F64> {
   Map.of_pairs(ease.map((number, amount) => (number, amount / total)))
 }
 
-// Its spoken guess can't give away its own favorites: they make no difference to what it learns
-// from a turn, or to whom it then suspects.
-pub proof fn guess_ignores_own_favorites(
-  computer: Computer,
-  favorites: List<Number>,
-  contest: Contest,
-  removed: Number?,
-) {
-  claim identical(after_watching(Computer { ..computer, favorites }, contest, removed), Computer {
-    ..after_watching(computer, contest, removed),
-    favorites,
-  })
-
-  claim Computer { ..computer, favorites }.prime_suspect(contest.remaining)
-    == computer.prime_suspect(contest.remaining)
-}
-
-fn after_watching(take computer: Computer, contest: Contest, removed: Number?) -> Computer {
-  computer.watch(contest, removed)
-  computer
+// The same computer, with the same memories, if it had been dealt other favorites.
+pub spec fn Computer.backing(self, favorites: List<Number>) -> Computer {
+  Computer { ..self, favorites }
 }

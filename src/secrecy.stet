@@ -45,6 +45,20 @@ pub proof fn computer_learns_only_from_play(
   )
 }
 
+// The computer's spoken guess can't give away its own favorites: they make no difference to what it
+// learns from the human's turn, or to whom it names. It learns nothing from its own turn.
+pub proof fn guess_ignores_own_favorites(game: Game, rivals: List<Number>, phrase: List<Card>?) {
+  require game.contest.winner() is none
+
+  claim with_rivals(game, rivals).accusation() == game.accusation()
+  claim identical(
+    after_human(with_rivals(game, rivals), phrase),
+    with_rivals(after_human(game, phrase), rivals),
+  )
+
+  claim identical(after_computer(game).computer, game.computer)
+}
+
 // The game after the human tries the phrase, or passes if there's none.
 fn after_human(take game: Game, phrase: List<Card>?) -> Game {
   require game.contest.winner() is none
@@ -67,6 +81,10 @@ fn after_computer(take game: Game) -> Game {
 
 fn with_favorites(game: Game, favorites: List<Number>) -> Game {
   Game { ..game, human_favorites: favorites }
+}
+
+spec fn with_rivals(game: Game, rivals: List<Number>) -> Game {
+  Game { ..game, computer: game.computer.backing(rivals) }
 }
 
 fn next_turn(take game: Game) -> Turn {
