@@ -40,6 +40,9 @@ pub fn Session.respond(edit self, line: Str) -> List<Text> {
   // once for each card of the length limit.
   claim never panics except ["deep recursion"]
 
+  // Every line is read as it was typed. The claims below depend on what it's read as.
+  claim typing.parse(line: line) called and typing.parse.calls.size == 1
+
   // It ends only on `quit`, or with a ceremony for the one number that's left.
   claim @is_over() == (Session.leave called or narration.ceremony called)
   claim (Session.leave called) == (typing.parse returned :command(:quit))
