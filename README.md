@@ -72,8 +72,8 @@ The proofs stop there, and these are only tested:
 - That what you back leaves no trace in the random generator at the start.
 - The sizes, which the claims share with the code: 12 contestants from 1 to 50, hands of 6, 3
   favorites and a length limit of 3.
-- The opening, the end of input and the exit codes, that a game does finish, and how well the
-  computer plays.
+- The opening, the end of input and the exit codes, that a game does finish, that the random draws
+  are roughly even, and how well the computer plays.
 
 Besides the examples, test/referee.py plays 300 games against the built program, and checks each
-turn's lines with its own version of the rules. Nothing checks that the random draws are even.
+turn's lines with its own version of the rules.

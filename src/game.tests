@@ -1,3 +1,4 @@
+import ./cards { deck, largest_number }
 import ./helpers { cards_of }
 import ./search { attacks }
 
@@ -41,6 +42,36 @@ test "what the human backs leaves no trace in the random generator" (seed: Int) 
   choices = rng.sample(contest.remaining, 6).map(number => Int(number))
   var game = Game.start(contest, choices[..3], rng), other = Game.start(contest, choices[3..], rng)
   expect game.rng.bytes(32) == other.rng.bytes(32)
+}
+
+// Each of `kinds` different things came up within a fifth of its share of the time.
+fn is_even_spread<T: Key + Copy>(draws: [T], kinds: Size) -> Bool {
+  var counts = Map<T, Int>()
+  for draw in draws { counts.increment(draw) }
+  counts.size == kinds
+    and counts.values().all(count => 5 * (count * kinds - draws.size).abs() <= draws.size)
+}
+
+test "the contestants, the cards and the computer's favorites are drawn evenly" {
+  var numbers = List<Number>(), places = List<Int>()
+  var human_cards = List<Card>(), computer_cards = List<Card>(), new_cards = List<Card>()
+  for seed in 0..2000 {
+    var game = new_game(seed)
+    numbers.extend(game.contest.remaining)
+    human_cards.extend(game.contest.human_hand)
+    computer_cards.extend(game.contest.computer_hand)
+    others = game.contest.remaining.filter(number => game.backer(number) != :human)
+    for place, number in others {
+      if game.backer(number) == :computer { places.push(place) }
+    }
+
+    _ = game.human_passes()
+    new_cards.extend(game.contest.human_hand)
+  }
+
+  expect is_even_spread(numbers, largest_number)
+  expect is_even_spread(places, 9)
+  expect [human_cards, computer_cards, new_cards].all(cards => is_even_spread(cards, deck.size))
 }
 
 test "a failed description teaches the computer nothing" {
