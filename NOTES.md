@@ -9,6 +9,12 @@ SPEC.md leaves these open. Each has the answer that the program gives today.
 - **How long does a favorite stay secret?** Until it's disqualified.
 - **Must the computer disqualify its own favorite, if nothing else works?** Yes, since it may pass
   only when no description works. You may pass whenever you like.
+- **May the computer's spoken guess name one of its own favorites?** Yes. The guess comes only from
+  your play, since avoiding its own would give them away. So about one guess in five is one that it
+  knows is wrong. It could instead skip those, and leak a little, or say nothing.
+- **Does a failed description tell the computer anything?** No, though a pass does. So failing on
+  purpose lets you skip a turn, keep your hand and raise no suspicion. It could instead count as a
+  pass, which would punish honest slips too.
 
 ## Rules that must always hold
 1. A description removes a number only if it fits that one and no other that remains, and then it
@@ -28,8 +34,5 @@ SPEC.md leaves these open. Each has the answer that the program gives today.
   If it has a word that the game doesn't know, the reason names the first such word.
 - Case, commas, hyphens, square brackets and the words "the" and "number" are ignored in a
   description, and so is the spacing within a card's name. A blank line shows the table again.
-- A failed description doesn't change the computer's guesses.
-- The guess that the computer says aloud comes only from your play. It may name one of the computer's
-  own favorites, since avoiding those would give them away.
 - The end of input is the same as `quit`. A game that's finished or quit prints its seed and exits
   with 0. If the input can't be read, the program says why and exits with 1.

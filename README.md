@@ -59,7 +59,7 @@ Proved, for every deal and position:
   the computer guesses, plays or remembers after either player's turn, except for how many of yours
   remain.
 - **Its secret.** The guess that it says aloud is its own, and after the same play would be the same
-  whichever numbers it backed.
+  whichever numbers it backed. Its moves can still hint at them, as yours can.
 - **Turns and the ending.** The computer takes one turn after each of yours, unless yours ended the
   game. Play goes on until you quit or one number is left, and the ceremony is for that number. A
   refused line or a look-up changes nothing.
