@@ -1,20 +1,11 @@
 # Notes
 
 ## Open questions
-SPEC.md leaves these open. Each has the answer that the program gives today.
-- **Can both players back the same number?** No. Neither would ever attack it, so it would nearly
-  always win, for both. You choose first, and the computer is dealt its favorites from the rest.
-- **Who wins if nobody backed the last number?** Nobody. So a player whose favorites have all gone
-  can still play for a draw.
-- **How long does a favorite stay secret?** Until it's disqualified.
-- **Must the computer disqualify its own favorite, if nothing else works?** Yes, since it may pass
-  only when no description works. You may pass whenever you like.
-- **May the computer's spoken guess name one of its own favorites?** Yes. The guess comes only from
-  your play, since avoiding its own would give them away. So about one guess in five is one that it
-  knows is wrong. It could instead skip those, and leak a little, or say nothing.
-- **Does a failed description tell the computer anything?** No, though a pass does. So failing on
-  purpose lets you skip a turn, keep your hand and raise no suspicion. It could instead count as a
-  pass, which would punish honest slips too.
+This has the answer that the program gives today.
+- **Does my taste show in the computer's spoken guess?** Yes. As in a single game, it says nothing
+  until I've spared a number that's still in this round. It then names the contestant that it
+  suspects most, which my taste can make one that I haven't spared. It could instead guess from its
+  first turn, or name only numbers that I've spared.
 
 ## Rules that must always hold
 1. A description removes a number only if it fits that one and no other that remains, and then it
@@ -25,14 +16,43 @@ SPEC.md leaves these open. Each has the answer that the program gives today.
 5. The computer never sees my favorites while they're in the contest. It has to guess.
 6. The game goes on until one number is left. That number wins, for whoever backed it, and is then
    disqualified.
+7. A match's score is exactly the results of its finished rounds. It ends after its last round, or
+   as soon as one side's lead is greater than the number of rounds left, and otherwise only if I
+   leave.
+8. The computer learns my taste only from rounds that have ended. What I back in this round is as
+   secret as in a single game.
+9. No number wins two rounds of a match.
 
 ## Other rules
 - The contestants are from 1 to 50.
+- Both players can't back the same number. I choose first, and the computer is dealt its favorites
+  at random from the rest.
+- If nobody backed the last number, nobody wins. So a player whose favorites have all gone can still
+  play for a draw.
+- A favorite stays secret until it's disqualified.
+- The computer must disqualify its own favorite if nothing else works. I may pass whenever I like.
+- The computer's spoken guess may name one of its own favorites, since avoiding them would give them
+  away.
+- A failed description tells the computer nothing, though a pass does.
 - Each player draws at random from a deck of their own, which has one of each card. A card that was
   just spent can't come back in that same draw.
 - A line that isn't a legal description is refused with the reason, and doesn't cost the turn.
   If it has a word that the game doesn't know, the reason names the first such word.
 - Case, commas, hyphens, square brackets and the words "the" and "number" are ignored in a
   description, and so is the spacing within a card's name. A blank line shows the table again.
-- The end of input is the same as `quit`. A game that's finished or quit prints its seed and exits
-  with 0. If the input can't be read, the program says why and exits with 1.
+- The end of input is the same as `quit`. A game or a match that's finished or quit prints its seed
+  and exits with 0. If the input can't be read, the program says why and exits with 1.
+- `--rounds` takes 1 to 9, and any other value exits with 2, as a bad seed does. With 1, play is a
+  single game, and nothing that's printed mentions a round or a match.
+- Round 1 of a match is the single game for that seed. A later round's deal depends only on the
+  seed, the round and the numbers that have already won.
+- In a match, every table begins with the round and the score. The next round's table follows a
+  ceremony at once.
+- Leaving a match abandons it. The unfinished round counts for nobody, and its secrets stay hidden.
+- A number is harder to describe than another if fewer descriptions from the whole deck single it
+  out, among the twelve that began its round. My taste is how hard my favorites have been, over all
+  finished rounds, so hard and easy choices cancel out.
+- Over 500 or more five-round matches, take a player who removes a random contestant that they can
+  describe and haven't backed, and else passes. If they always back the three hardest, they win
+  under 40% of matches. If they back at random, the learning raises their share by five points at
+  most.
