@@ -50,13 +50,18 @@ pub spec fn has_redrawn(player: Player, spent: [Card], before: Contest, after: C
   }
 }
 
-pub fn Contest.deal(edit rng: Rng) -> Contest {
+// Deals from all the numbers but the barred ones.
+pub fn Contest.deal(edit rng: Rng, barred: [Number] = []) -> Contest {
+  proved require barred.size <= largest_number - field_size
+
   claim never panics
   claim result.remaining.size == field_size and result.remaining.is_sorted()
+  claim every number in result.remaining { not barred.has(number) }
   claim is_full(result.human_hand) and is_full(result.computer_hand)
 
   numbers = List.filled_by(largest_number, index => Number(index + 1))
-  field = rng.sample(numbers, field_size).sorted()
+  eligible = numbers.filter(number => not barred.has(number))
+  field = rng.sample(eligible, field_size).sorted()
   Contest(field, rng.sample(deck, hand_size), rng.sample(deck, hand_size))
 }
 

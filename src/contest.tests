@@ -25,6 +25,19 @@ test "a deal has different numbers in order, and two full hands" (seed: Int) {
   expect is_full_hand(contest.human_hand) and is_full_hand(contest.computer_hand)
 }
 
+test "any number but a barred one can be dealt" {
+  barred: List<Number> = [1, 7, 24, 25, 26, 38, 49, 50]
+  var dealt = Set<Number>(), rng = random.new(0)
+  for _ in 0..100 {
+    field = Contest.deal(edit rng, barred).remaining
+    expect field.size == field_size
+    dealt.extend(field)
+  }
+
+  expect dealt.size == largest_number - barred.size
+  expect not barred.any(number => dealt.has(number))
+}
+
 test "a unique description removes its number, and only its cards are replaced" (seed: Int) {
   var contest = sample_contest()
   expect contest.try_phrase("odd, square", seed) == :disqualified(9)
