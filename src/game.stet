@@ -16,7 +16,16 @@ pub type Turn = passed | described(phrase: List<Card>, verdict: Verdict)
 // Why the human can't back these numbers.
 pub type BadBacking = wrong_count | not_a_contestant(Int) | repeated(Int)
 
+// What a finished game has made public.
+pub data Outcome {
+  field: List<Number>,  // all who began it
+  human_favorites: List<Number>,
+  winner: Number,
+  backer: Player?,
+}
+
 pub type Game {
+  pub readonly field: List<Number>,  // all who began it
   pub readonly contest: Contest,
   pub readonly human_favorites: List<Number>,
   computer: Computer,
@@ -26,6 +35,8 @@ pub type Game {
   claim every method {
     @human_favorites == old @human_favorites and @computer.favorites == old @computer.favorites
   }
+
+  claim every method { @field == old @field }
 
 // The right number of different contestants.
 spec fn is_fair_backing(choices: [Int], contestants: [Number]) -> Bool {
@@ -38,6 +49,7 @@ spec fn is_fair_backing(choices: [Int], contestants: [Number]) -> Bool {
 pub fn Game.start(contest: Contest, choices: [Int], take rng: Rng) -> Game {
   claim succeeds == is_fair_backing(choices, contest.remaining)
   claim if succeeds { result.contest == contest and result.accusation() is none }
+  claim if succeeds { result.field == contest.remaining }
   claim if succeeds {
     result.human_favorites.size == favorite_count
       and every number: Number { result.human_favorites.has(number) == choices.has(number) }
@@ -57,7 +69,7 @@ pub fn Game.start(contest: Contest, choices: [Int], take rng: Rng) -> Game {
   backed = chosen_favorites(choices, contest.remaining)
   others = contest.remaining.filter(number => not backed.has(number))
   computer = Computer(rng.sample(others, favorite_count).sorted())
-  Game { contest, human_favorites: backed.sorted(), computer, rng }
+  Game { field: contest.remaining, contest, human_favorites: backed.sorted(), computer, rng }
 }
 
 fn chosen_favorites(choices: [Int], contestants: [Number]) -> List<Number> {
@@ -106,6 +118,20 @@ pub fn Game.revealed_favorites(self) -> List<Number>? {
   claim if @contest.remaining.size > 1 { result is none } else { result == @computer.favorites }
 
   if @contest.winner() is none { none } else { @computer.favorites }
+}
+
+// Returns how the game came out once it's over, and none until then.
+pub fn Game.outcome(self) -> Outcome? {
+  claim (result is none) == (@contest.remaining.size > 1)
+  claim if result is some(outcome) {
+    @contest.remaining == [outcome.winner]
+      and outcome.backer == @backer(outcome.winner)
+      and outcome.field == @field
+      and outcome.human_favorites == @human_favorites
+  }
+
+  winner = try @contest.winner()
+  Outcome { field: @field, human_favorites: @human_favorites, winner, backer: @backer(winner) }
 }
 
 // The number that the computer says it suspects.

@@ -92,6 +92,19 @@ test "the computer finishes a game in which the human only passes" (seed: Int) {
   expect game.revealed_favorites() == game.computer.favorites
 }
 
+test "a game has an outcome only once it's over" (seed: Int) {
+  var game = new_game(seed)
+  field = game.contest.remaining
+  while game.contest.winner() is none {
+    expect game.outcome() is none
+    _ = game.computer_plays()
+  }
+
+  winner = game.contest.remaining[0]
+  expect game.outcome()
+    == Outcome { field, human_favorites: game.human_favorites, winner, backer: game.backer(winner) }
+}
+
 // How a run of games went.
 data Record {
   wins: Int = 0,
