@@ -1,4 +1,7 @@
-import ./cards { Card, deck }
+import ./cards { Card, Number, deck }
+import ./contest { Player }
+import ./game { Outcome }
+import ./scorecard { Rounds, Scorecard }
 
 // Reads cards by their labels, as in "largest, digit sum".
 pub fn cards_of(labels: Str) -> List<Card> {
@@ -8,4 +11,21 @@ pub fn cards_of(labels: Str) -> List<Card> {
 
 fn card_of(label: Str) -> Card {
   deck.first_where(card => card.label() == label) else panic("no such card")
+}
+
+pub const me: Player? = :human
+pub const computer: Player? = :computer
+pub const nobody: Player? = none
+
+// A match whose rounds have gone to these sides. It mustn't be decided before the last of them.
+pub fn played(rounds: Rounds, backers: [Player?]) -> Scorecard {
+  var scorecard = Scorecard(rounds)
+  for at, backer in backers {
+    winner = Number(at + 1)
+    if scorecard.is_decided() { panic("the match ended too soon") }
+    if scorecard.past_winners().has(winner) { panic("each round has its own winner") }
+    scorecard.record(Outcome { field: [winner], human_favorites: [], winner, backer })
+  }
+
+  scorecard
 }

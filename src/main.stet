@@ -1,21 +1,23 @@
 // Connects a Session to standard input and output.
 import cli
 import io
+import ./scorecard { Rounds }
 import ./session { Session }
 
 // Plays the Dullest Number Prize, a duel of descriptions, against the computer.
 data Options {
-  seed: u32?,  // play a particular deal
+  seed: u32?,          // play a particular deal
+  rounds: Rounds = 1,  // play a match of at most N rounds
 }
 
-Options is cli.Cli { seed as "--seed N" }
+Options is cli.Cli { seed as "--seed N", rounds as "--rounds N" }
 
 fn print_lines(lines: [Text]) {
   for line in lines { Console.print(line) }
 }
 
-fn play(seed: u32) {
-  var session = Session(seed), input = io.stdin()
+fn play(seed: u32, rounds: Rounds) {
+  var session = Session(seed, rounds), input = io.stdin()
   print_lines(session.opening())
   while not session.is_over() {
     print_lines(match input.read_line() {
@@ -28,6 +30,6 @@ fn play(seed: u32) {
 fn main() -> u8 {
   options = cli.read<Options>("dullest") catch e { return cli.report(e) }
   seed = options.seed else u32(Random.below(1_000_000))
-  play(seed) catch e { return io.report(1, "dullest: {e}") }
+  play(seed, options.rounds) catch e { return io.report(1, "dullest: {e}") }
   0
 }

@@ -4,6 +4,7 @@ import ./cards { Card, Number, deck }
 import ./contest { Contest, Player, Verdict }
 import ./description { Foul, fitting, length_limit }
 import ./game { BadBacking, Game, Turn, favorite_count }
+import ./scorecard { Scorecard }
 import ./typing { BadWord }
 
 // The judges work through these, one for each departure.
@@ -28,6 +29,16 @@ fn wording(phrase: [Card]) -> Text { phrase.map(card => card.label()).join(" ") 
 
 fn hand_text(hand: [Card]) -> Text {
   deck.filter(card => hand.has(card)).map(card => card.label()).join(", ")
+}
+
+fn score(scorecard: Scorecard) -> Text {
+  "You have won {scorecard.wins(:human)}, and the computer {scorecard.wins(:computer)}."
+}
+
+// What goes above the table.
+pub fn heading(scorecard: Scorecard) -> List<Text> {
+  if scorecard.is_single_game() { return [] }
+  ["Round {scorecard.round()} of {scorecard.rounds}. {score(scorecard)}"]
 }
 
 // What's on the table, with a star on each of the given favorites.
@@ -134,20 +145,40 @@ fn backing(backer: Player?) -> Text {
   }
 }
 
-pub fn ceremony(winner: Number, game: Game) -> List<Text> {
+pub fn ceremony(winner: Number, game: Game, scorecard: Scorecard) -> List<Text> {
   outcome = match game.backer(winner) {
     some(:human) => "You backed {winner}. You win!"
     some(:computer) => "The computer backed {winner}. The computer wins."
     none => "Nobody backed {winner}, so it's a draw. How fittingly dull."
   }
 
+  prize = if scorecard.is_single_game() { "" } else { " round {scorecard.round()}" }
   rivals = game.revealed_favorites() else panic("the ceremony comes after the last turn")
   [
     "Only {winner} remains. {winner} wins the Dullest Number Prize!",
-    "That makes it the only number ever to win, which is remarkable.",
+    "That makes it the only number ever to win{prize}, which is remarkable.",
     "{winner} is disqualified.",
     "",
     "You had {spaced(game.human_favorites)}, and the computer had {spaced(rivals)}.",
     outcome,
   ]
+}
+
+// The last lines, whether the play was finished or abandoned.
+pub fn closing(scorecard: Scorecard, seed: u32) -> List<Text> {
+  if scorecard.is_single_game() { return ["To play this deal again, use --seed {seed}."] }
+  [
+    match_result(scorecard),
+    "To play this match again, use --seed {seed} --rounds {scorecard.rounds}.",
+  ]
+}
+
+fn match_result(scorecard: Scorecard) -> Text {
+  if not scorecard.is_decided() { return "The match is abandoned. {score(scorecard)}" }
+  (human, computer) = (scorecard.wins(:human), scorecard.wins(:computer))
+  match scorecard.leader() {
+    some(:human) => "You win the match, {human} to {computer}."
+    some(:computer) => "The computer wins the match, {computer} to {human}."
+    none => "The match is drawn, {human} to {computer}."
+  }
 }

@@ -1,5 +1,5 @@
 import random
-import ./helpers { cards_of }
+import ./helpers { cards_of, computer, me, nobody, played }
 
 // The human backs 2, 7 and 9, which leaves 4, 20 and 33 for the computer.
 fn small_game() -> Game {
@@ -25,4 +25,16 @@ test "the prompt counts the computer's favorites, and each is revealed as it lea
 test "a failure lists all that it fits, even the whole field" {
   expect failure([2, 4, 6, 8, 10, 12, 14, 16, 18, 20, 22, 50])
     == "That fits 12 contestants, so nobody leaves: 2 4 6 8 10 12 14 16 18 20 22 50."
+}
+
+test "a match's result has the winner's count first" {
+  (scorecard, result) = each(
+    (played(5, [me, computer, me, me]), "You win the match, 3 to 1."),
+    (played(5, [computer, nobody, computer, nobody]), "The computer wins the match, 2 to 0."),
+    (played(5, [me, nobody, me, computer, computer]), "The match is drawn, 2 to 2."),
+    (played(2, [nobody, nobody]), "The match is drawn, 0 to 0."),
+    (played(5, [me, computer, me]), "The match is abandoned. You have won 2, and the computer 1."),
+  )
+  expect closing(scorecard, 7)
+    == [result, "To play this match again, use --seed 7 --rounds {scorecard.rounds}."]
 }

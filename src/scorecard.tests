@@ -1,19 +1,4 @@
-const me: Player? = :human
-const computer: Player? = :computer
-const nobody: Player? = none
-
-// A match whose rounds have gone to these sides. It mustn't be decided before the last of them.
-fn played(rounds: Rounds, backers: [Player?]) -> Scorecard {
-  var scorecard = Scorecard(rounds)
-  for at, backer in backers {
-    winner = Number(at + 1)
-    if scorecard.is_decided() { panic("the match ended too soon") }
-    if scorecard.past_winners().has(winner) { panic("each round has its own winner") }
-    scorecard.record(Outcome { field: [winner], human_favorites: [], winner, backer })
-  }
-
-  scorecard
-}
+import ./helpers { computer, me, nobody, played }
 
 fn Scorecard.score(self) -> (Int, Int) { (@wins(:human), @wins(:computer)) }
 

@@ -2,14 +2,15 @@
 import random { Rng }
 import ./cards { Number }
 import ./contest { Contest, field_size, is_full }
-import ./game { Game }
+import ./game { Game, Outcome }
 import ./guide
 import ./narration
+import ./scorecard { Rounds, Scorecard }
 import ./typing { Entry }
 
 type Stage = backing(Contest, Rng) | playing(Game) | over
 
-pub type Session { seed: u32, stage: Stage }
+pub type Session { seed: u32, scorecard: Scorecard, stage: Stage }
   // Whenever it waits for a line, there's still a contest to play, and both hands are full.
   claim match @stage {
     :backing(contest, _) => contest.remaining.size == field_size and has_full_hands(contest)
@@ -17,14 +18,36 @@ pub type Session { seed: u32, stage: Stage }
     :over => true
   }
 
+  // No round is played once the match is decided, and no past winner is a contestant.
+  claim match @stage {
+    :backing(contest, _) => is_next_round(contest, @scorecard)
+    :playing(game) => is_next_round(game.contest, @scorecard)
+    :over => true
+  }
+
+spec fn is_next_round(contest: Contest, scorecard: Scorecard) -> Bool {
+  not scorecard.is_decided()
+    and every outcome in scorecard.finished { not contest.remaining.has(outcome.winner) }
+}
+
 spec fn has_full_hands(contest: Contest) -> Bool {
   is_full(contest.human_hand) and is_full(contest.computer_hand)
 }
 
-pub fn Session.new(seed: u32) -> Session {
-  var rng = random.new(seed)
-  contest = Contest.deal(edit rng)
-  Session { seed, stage: :backing(contest, rng) }
+pub fn Session.new(seed: u32, rounds: Rounds = 1) -> Session {
+  claim result.scorecard.rounds == rounds and result.scorecard.finished.is_empty()
+  claim result.stage is :backing(_, _)
+
+  scorecard = Scorecard(rounds)
+  Session { seed, scorecard, stage: next_round(seed, scorecard) }
+}
+
+// Each round has a generator of its own, and the first has the one that a single game does.
+fn next_round(seed: u32, scorecard: Scorecard) -> Stage {
+  round = scorecard.round()
+  var rng = if round == 1 { random.new(seed) } else { random.stream(seed, round) }
+  contest = Contest.deal(edit rng, scorecard.past_winners())
+  :backing(contest, rng)
 }
 
 pub fn Session.is_over(self) -> Bool { @stage is :over }
@@ -43,10 +66,26 @@ pub fn Session.respond(edit self, line: Str) -> List<Text> {
   // Every line is read as it was typed. The claims below depend on what it's read as.
   claim typing.parse(line: line) called and typing.parse.calls.size == 1
 
-  // It ends only on `quit`, or with a ceremony for the one number that's left.
-  claim @is_over() == (Session.leave called or narration.ceremony called)
+  // It ends just on `quit`, or when the match is decided.
+  claim @is_over() == (Session.leave called or @scorecard.is_decided())
   claim (Session.leave called) == (typing.parse returned :command(:quit))
-  claim before narration.ceremony(winner, game) { game.contest.remaining == [winner] }
+
+  // A round ends with a ceremony for the one number that's left, and only that adds to the score.
+  claim before narration.ceremony(winner, game, _) { game.contest.remaining == [winner] }
+  claim @scorecard.rounds == old @scorecard.rounds
+  claim if narration.ceremony called {
+    @scorecard.finished.last() is some(outcome)
+      and @scorecard.finished == old @scorecard.finished + [outcome]
+      and old @stage is :playing(game)
+      and outcome.backer == game.backer(outcome.winner)
+      and outcome.human_favorites == game.human_favorites
+  } else {
+    @scorecard.finished == old @scorecard.finished
+  }
+
+  claim before Scorecard.record(_, outcome) { last Game.outcome returned some(outcome) }
+  claim (old @stage is :playing(_) and @stage is not :playing(_))
+    == (narration.ceremony called or (old @stage is :playing(_) and Session.leave called))
 
   // A backing, a description or a pass reaches the game whenever it's the time for one.
   claim (Game.start called) == (old @stage is :backing(_, _) and typing.parse returned :numbers(_))
@@ -71,6 +110,7 @@ pub fn Session.respond(edit self, line: Str) -> List<Text> {
   // A line that isn't a backing, a move or `quit` changes nothing.
   claim Game.start returned _
     or Game.computer_plays called
+    or narration.ceremony called
     or @is_over()
     or identical(self, old self)
 
@@ -90,11 +130,12 @@ pub fn Session.respond(edit self, line: Str) -> List<Text> {
   }
 }
 
-pub fn Session.leave(edit self) -> List<Text> { @end(["You slip out. Nobody notices."]) }
+pub fn Session.leave(edit self) -> List<Text> {
+  // The unfinished round counts for nobody.
+  claim @is_over() and identical(@scorecard, old @scorecard)
 
-fn Session.end(edit self, take lines: List<Text>) -> List<Text> {
   @stage = :over
-  lines + ["To play this deal again, use --seed {@seed}."]
+  ["You slip out. Nobody notices."] + narration.closing(@scorecard, @seed)
 }
 
 fn Session.back(edit self, entry: Entry) -> List<Text> {
@@ -117,12 +158,22 @@ fn Session.play(edit self, entry: Entry) -> List<Text> {
 
   var lines = narration.turn(:human, turn, current.contest.remaining, game, @seed)
   if game.contest.winner() is none { lines.append(computer_turn(edit game, @seed)) }
-  if game.contest.winner() is some(winner) {
-    return @end(lines + [""] + narration.ceremony(winner, game))
+  if game.outcome() is some(outcome) {
+    lines.append([""] + narration.ceremony(outcome.winner, game, @scorecard))
+    return lines + @finish_round(outcome)
   }
 
   @stage = :playing(game)
   lines + @situation()
+}
+
+// Scores the round, and then deals the next or ends the match.
+fn Session.finish_round(edit self, outcome: Outcome) -> List<Text> {
+  proved require not @scorecard.is_decided() and not @scorecard.past_winners().has(outcome.winner)
+
+  @scorecard.record(outcome)
+  @stage = if @scorecard.is_decided() { :over } else { next_round(@seed, @scorecard) }
+  if @is_over() { narration.closing(@scorecard, @seed) } else { @situation() }
 }
 
 fn computer_turn(edit game: Game, seed: u32) -> List<Text> {
@@ -138,7 +189,7 @@ fn Session.refuse(self, reason: Str) -> List<Text> { [reason, @prompt()] }
 
 fn Session.situation(self) -> List<Text> {
   (contest, favorites) = @view()
-  [""] + narration.board(contest, favorites) + [@prompt()]
+  [""] + narration.heading(@scorecard) + narration.board(contest, favorites) + [@prompt()]
 }
 
 // What the human can see: the contest, and their own favorites.

@@ -148,3 +148,37 @@ test "until a favorite leaves, backing it changes nothing that's printed but its
     expect reply == other_reply
   }
 }
+
+// A match of 3 with seed 1, whose first round the computer has just won with 24.
+fn second_round() -> Session {
+  var session = Session(1, 3)
+  _ = session.respond("22 30 45")
+  for _ in 0..12 { _ = session.respond("pass") }
+  session
+}
+
+test "the next round has a new table, without the last winner, and waits for a backing" {
+  session = second_round()
+  table = session.situation()
+  expect table[1] == "Round 2 of 3. You have won 0, and the computer 1."
+  expect table[2].words().count() == 1 + 12
+  expect not table[2].contains("*") and not table[2].contains("24")
+  expect_refusal(session, "pass", "The contest hasn't begun yet.")
+}
+
+test "round 1 is the single game, move for move" (seed: u32) {
+  var single = Session(seed), session = Session(seed, 9), dice = random.stream(seed, 0)
+  var line = dice.sample(single.view().0.remaining, 3).map(number => "{number}").join(" ")
+  loop {
+    expected = single.respond(line)
+    reply = session.respond(line).filter(text => not text.starts_with("Round 1 of 9. "))
+    if single.is_over() {
+      ending = expected[..expected.size - 1]
+      expect reply[..ending.size].map(text => text.replace("win round 1,", "win,")) == ending
+      return
+    }
+
+    expect reply == expected
+    line = any_move(single.game().contest, edit dice)
+  }
+}
