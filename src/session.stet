@@ -94,14 +94,18 @@ pub fn Session.respond(edit self, line: Str) -> List<Text> {
   claim (Game.human_passes called)
     == (old @stage is :playing(_) and typing.parse returned :command(:pass))
 
-  // The players take turns. The computer misses one only if the human has ended the game.
+  // The players take turns. The computer misses one only if the human has ended the game, and it
+  // moves straight after the backing in just the even rounds.
   claim Game.human_describes.calls.size + Game.human_passes.calls.size <= 1
   claim Game.computer_plays.calls.size <= 1
   claim before Game.computer_plays(_) {
-    Game.human_describes returned _ or Game.human_passes returned _
+    Game.human_describes returned _ or Game.human_passes returned _ or Game.start returned _
   }
 
-  claim (Game.human_describes returned _ or Game.human_passes returned _)
+  spec is_even_round = (old @scorecard).round() % 2 == 0
+  claim (Game.human_describes returned _
+      or Game.human_passes returned _
+      or (Game.start returned _ and is_even_round))
     == (Game.computer_plays called or narration.ceremony called)
 
   // The guess that's said aloud is the computer's own.
@@ -141,9 +145,11 @@ pub fn Session.leave(edit self) -> List<Text> {
 fn Session.back(edit self, entry: Entry) -> List<Text> {
   :backing(contest, rng) = @stage else panic("favorites are chosen only at the start")
   :numbers(choices) = entry else return @refuse("The contest hasn't begun yet.")
-  game = Game.start(contest, choices, rng) catch e { return @refuse(narration.bad_backing(e)) }
+  var game = Game.start(contest, choices, rng) catch e { return @refuse(narration.bad_backing(e)) }
+  var lines: List<Text> = ["Yours are starred. The computer secretly backs as many of the others."]
+  if @scorecard.first_mover() is :computer { lines.append(computer_turn(edit game, @seed)) }
   @stage = :playing(game)
-  ["Yours are starred. The computer secretly backs as many of the others."] + @situation()
+  lines + @situation()
 }
 
 // Plays the human's turn, and then the computer's.

@@ -166,6 +166,31 @@ test "the next round has a new table, without the last winner, and waits for a b
   expect_refusal(session, "pass", "The contest hasn't begun yet.")
 }
 
+// Backs the first three contestants, and returns the reply.
+fn Session.back_first_three(edit self) -> List<Text> {
+  @respond(@view().0.remaining[..3].map(number => "{number}").join(" "))
+}
+
+fn computer_turns(lines: [Text]) -> Size {
+  lines.count(line => line.starts_with("The computer says") or line.contains("It passes"))
+}
+
+test "in round 2, the computer takes one turn straight after the backing" {
+  var session = second_round()
+  expect computer_turns(session.respond("1 2")) == 0
+  reply = session.back_first_three()
+  expect computer_turns(reply) == 1
+  expect reply.last() == narration.turn_prompt(session.game())
+}
+
+test "the computer moves first in just the even rounds" (seed: u32) {
+  var session = Session(seed, 7)
+  for round in 1..=4 {
+    expect computer_turns(session.back_first_three()) == if round is 2 | 4 { 1 } else { 0 }
+    while session.stage is :playing(_) { _ = session.respond("pass") }
+  }
+}
+
 test "round 1 is the single game, move for move" (seed: u32) {
   var single = Session(seed), session = Session(seed, 9), dice = random.stream(seed, 0)
   var line = dice.sample(single.view().0.remaining, 3).map(number => "{number}").join(" ")
