@@ -7,11 +7,15 @@ import ./search { Attack, attacks, works }
 
 pub type Computer {
   pub readonly favorites: List<Number>,
+  // How suspect each number was before the game began, if not 1, from the human's earlier rounds.
+  hunches: Map<Number, F64>,
   // How much the human has been seen to spare each number.
   mercy: Map<Number, F64> = Map(),
 }
 
-pub fn Computer.new(favorites: [Number]) -> Computer { Computer { favorites } }
+pub fn Computer.new(favorites: [Number], hunches: Map<Number, F64> = Map()) -> Computer {
+  Computer { favorites, hunches }
+}
 
 // Learns from a turn of the human's, who removed a number or else passed. Any other number that
 // they could have removed may be a favorite, the more so if it was an obvious target.
@@ -31,7 +35,8 @@ fn note_spared(edit mercy: Map<Number, F64>, before: Contest, removed: Number?) 
 // Returns the contestant that seems likeliest to be the human's favorite, if any has been spared.
 // This may be said aloud, so it ignores which numbers the computer backs.
 pub fn Computer.prime_suspect(self, contestants: [Number]) -> Number? {
-  contestants.filter(number => @mercy.has(number)).max_by(number => @suspicion(number))
+  if not contestants.any(number => @mercy.has(number)) { return none }
+  contestants.max_by(number => @suspicion(number))
 }
 
 // Returns the computer's move, or none to pass. `hidden` is how many favorites the human has left.
@@ -64,7 +69,9 @@ pub fn Computer.choose(self, contest: Contest, hidden: Size, edit rng: Rng) -> A
   try candidates.first_where(attack => attack.target == best)
 }
 
-fn Computer.suspicion(self, number: Number) -> F64 { 1.0 + (@mercy.get(number) else 0.0) }
+fn Computer.suspicion(self, number: Number) -> F64 {
+  (@hunches.get(number) else 1.0) * (1.0 + (@mercy.get(number) else 0.0))
+}
 
 // Estimates the chance that the target is one of the human's favorites.
 fn Computer.chance_of_hit(self, target: Number, contest: Contest, hidden: Size) -> F64 {

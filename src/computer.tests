@@ -37,3 +37,18 @@ test "it keeps a number that shields its favorite" (seed: Int) {
   contest = Contest([4, 25, 30], cards_of("square"), cards_of("smallest, largest"))
   expect move_of(Computer([25]), contest, seed)?.target == 30
 }
+
+test "it follows a hunch, until what's spared outweighs it" (seed: Int) {
+  var computer = Computer([22], Map.of_pairs([(Number(7), 2.0)]))
+  contest = Contest([7, 9, 22, 30], [], cards_of("prime, square, largest"))
+  expect move_of(computer, contest, seed)?.target == 7
+  expect computer.prime_suspect(contest.remaining) is none
+
+  computer.watch(Contest([7, 9, 22, 30, 44], cards_of("square, largest"), []), 44)
+  expect move_of(computer, contest, seed)?.target == 7
+  expect computer.prime_suspect(contest.remaining) == 7
+
+  computer.watch(Contest([7, 9, 22, 30], cards_of("square"), []), none)
+  expect move_of(computer, contest, seed)?.target == 9
+  expect computer.prime_suspect(contest.remaining) == 9
+}

@@ -46,7 +46,12 @@ spec fn is_fair_backing(choices: [Int], contestants: [Number]) -> Bool {
 }
 
 // Starts a game in which the human backs these numbers, and the computer is dealt some others.
-pub fn Game.start(contest: Contest, choices: [Int], take rng: Rng) -> Game {
+pub fn Game.start(
+  contest: Contest,
+  choices: [Int],
+  take rng: Rng,
+  hunches: Map<Number, F64> = Map(),
+) -> Game {
   claim succeeds == is_fair_backing(choices, contest.remaining)
   claim if succeeds { result.contest == contest and result.accusation() is none }
   claim if succeeds { result.field == contest.remaining }
@@ -68,7 +73,7 @@ pub fn Game.start(contest: Contest, choices: [Int], take rng: Rng) -> Game {
 
   backed = chosen_favorites(choices, contest.remaining)
   others = contest.remaining.filter(number => not backed.has(number))
-  computer = Computer(rng.sample(others, favorite_count).sorted())
+  computer = Computer(rng.sample(others, favorite_count).sorted(), hunches)
   Game { field: contest.remaining, contest, human_favorites: backed.sorted(), computer, rng }
 }
 

@@ -5,13 +5,14 @@ part of game
 // apart from the human's own list and the state of the random generator.
 pub proof fn computer_starts_blind(
   contest: Contest,
+  hunches: Map<Number, F64>,
   choices: [Int],
   rng: Rng,
   other_choices: [Int],
   other_rng: Rng,
 ) {
-  claim if Game.start(contest, choices, rng) returns game
-      and Game.start(contest, other_choices, other_rng) returns other
+  claim if Game.start(contest, choices, rng, hunches) returns game
+      and Game.start(contest, other_choices, other_rng, hunches) returns other
       and other.computer.favorites == game.computer.favorites {
     identical(game, Game { ..other, human_favorites: game.human_favorites, rng: game.rng })
   }

@@ -6,6 +6,7 @@ import ./game { Game, Outcome }
 import ./guide
 import ./narration
 import ./scorecard { Rounds, Scorecard }
+import ./taste
 import ./typing { Entry }
 
 type Stage = backing(Contest, Rng) | playing(Game) | over
@@ -108,6 +109,13 @@ pub fn Session.respond(edit self, line: Str) -> List<Text> {
       or (Game.start returned _ and is_even_round))
     == (Game.computer_plays called or narration.ceremony called)
 
+  // All that the computer brings to a round comes from the finished ones and the new table.
+  claim before Game.start(contest, _, _, hunches) {
+    old @stage is :backing(dealt, _)
+      and contest == dealt
+      and identical(hunches, taste.hunches(old @scorecard.finished, contest.remaining))
+  }
+
   // The guess that's said aloud is the computer's own.
   claim before narration.accusation(number) { last Game.accusation returned some(number) }
 
@@ -145,7 +153,11 @@ pub fn Session.leave(edit self) -> List<Text> {
 fn Session.back(edit self, entry: Entry) -> List<Text> {
   :backing(contest, rng) = @stage else panic("favorites are chosen only at the start")
   :numbers(choices) = entry else return @refuse("The contest hasn't begun yet.")
-  var game = Game.start(contest, choices, rng) catch e { return @refuse(narration.bad_backing(e)) }
+  hunches = taste.hunches(@scorecard.finished, contest.remaining)
+  var game = Game.start(contest, choices, rng, hunches) catch e {
+    return @refuse(narration.bad_backing(e))
+  }
+
   var lines: List<Text> = ["Yours are starred. The computer secretly backs as many of the others."]
   if @scorecard.first_mover() is :computer { lines.append(computer_turn(edit game, @seed)) }
   @stage = :playing(game)

@@ -97,9 +97,10 @@ fn Session.game(self) -> Game {
   game
 }
 
-fn backed(seed: u32, favorites: [Number]) -> Session {
-  var session = Session(seed)
-  _ = session.respond(favorites.map(number => "{number}").join(" "))
+fn spaced(numbers: [Number]) -> Text { numbers.map(number => "{number}").join(" ") }
+
+fn backed(take session: Session, line: Str) -> Session {
+  _ = session.respond(line)
   session
 }
 
@@ -107,15 +108,17 @@ fn Session.rivals(self) -> List<Number> {
   @game().contest.remaining.filter(number => @game().backer(number) == :computer)
 }
 
-// Two sittings of one deal, in which one of the human's favorites differs, and none of the
+// Two backings for one deal, in which one of the human's favorites differs, and none of the
 // computer's does.
-fn twins(seed: u32, edit dice: Rng) -> (Session, Session) {
-  field = Session(seed).view().0.remaining
+fn twins(start: Session, edit dice: Rng) -> (List<Number>, List<Number>) {
+  field = start.view().0.remaining
   common = dice.sample(field, 2)
   loop {
     pair = dice.sample(field.filter(number => not common.has(number)), 2)
-    (one, other) = (backed(seed, common + [pair[0]]), backed(seed, common + [pair[1]]))
-    if one.rivals() == other.rivals() { return (one, other) }
+    (one, other) = (common + [pair[0]], common + [pair[1]])
+    if backed(start, spaced(one)).rivals() == backed(start, spaced(other)).rivals() {
+      return (one, other)
+    }
   }
 }
 
@@ -129,24 +132,30 @@ fn any_move(contest: Contest, edit dice: Rng) -> Text {
 
 fn without_stars(lines: [Text]) -> List<Text> { lines.map(line => line.replace("*", "")) }
 
-test "until a favorite leaves, backing it changes nothing that's printed but its star" (seed: u32) {
-  var dice = random.stream(seed, 1)
-  sessions = twins(seed, edit dice)
-  var one = sessions.0, other = sessions.1
-  secrets =
-    one.view().0.remaining.filter(number => one.view().1.has(number) != other.view().1.has(number))
-  while not one.is_over() {
-    line = any_move(one.game().contest, edit dice)
-    (reply, other_reply) = (without_stars(one.respond(line)), without_stars(other.respond(line)))
+// Plays a round with twin backings, and compares all that's printed until either secret leaves.
+fn expect_secrecy(start: Session, edit dice: Rng) {
+  (favorites, other_favorites) = twins(start, edit dice)
+  secrets = [favorites[2], other_favorites[2]]
+  var one = copy start, other = copy start
+  var reply = one.respond(spaced(favorites)), other_reply = other.respond(spaced(other_favorites))
+  loop {
     revealed_at =
       reply.find_where(text => secrets.any(number => text.starts_with("{number} is unique")))
     if revealed_at is some(at) {
-      expect reply[..at] == other_reply[..at]
+      expect without_stars(reply[..at]) == without_stars(other_reply[..at])
       return
     }
 
-    expect reply == other_reply
+    expect without_stars(reply) == without_stars(other_reply)
+    line = any_move(one.game().contest, edit dice)
+    reply = one.respond(line)
+    other_reply = other.respond(line)
   }
+}
+
+test "until a favorite leaves, backing it changes nothing that's printed but its star" (seed: u32) {
+  var dice = random.stream(seed, 1)
+  expect_secrecy(Session(seed), edit dice)
 }
 
 // A match of 3 with seed 1, whose first round the computer has just won with 24.
@@ -167,9 +176,7 @@ test "the next round has a new table, without the last winner, and waits for a b
 }
 
 // Backs the first three contestants, and returns the reply.
-fn Session.back_first_three(edit self) -> List<Text> {
-  @respond(@view().0.remaining[..3].map(number => "{number}").join(" "))
-}
+fn Session.back_first_three(edit self) -> List<Text> { @respond(spaced(@view().0.remaining[..3])) }
 
 fn computer_turns(lines: [Text]) -> Size {
   lines.count(line => line.starts_with("The computer says") or line.contains("It passes"))
@@ -193,7 +200,7 @@ test "the computer moves first in just the even rounds" (seed: u32) {
 
 test "round 1 is the single game, move for move" (seed: u32) {
   var single = Session(seed), session = Session(seed, 9), dice = random.stream(seed, 0)
-  var line = dice.sample(single.view().0.remaining, 3).map(number => "{number}").join(" ")
+  var line = spaced(dice.sample(single.view().0.remaining, 3))
   loop {
     expected = single.respond(line)
     reply = session.respond(line).filter(text => not text.starts_with("Round 1 of 9. "))
@@ -205,5 +212,34 @@ test "round 1 is the single game, move for move" (seed: u32) {
 
     expect reply == expected
     line = any_move(single.game().contest, edit dice)
+  }
+}
+
+// Backs the first three contestants and plays any moves. Returns all that's printed.
+fn Session.play_round(edit self, edit dice: Rng) -> List<Text> {
+  var lines = @back_first_three()
+  while @stage is :playing(game) { lines.append(@respond(any_move(game.contest, edit dice))) }
+  lines
+}
+
+test "what's backed in a later round is as secret as in the first" {
+  for seed in 0..20 {
+    var session = Session(u32(seed), 5), dice = random.stream(seed, 0)
+    for _ in 0..2 {
+      _ = session.play_round(edit dice)
+      expect_secrecy(session, edit dice)
+    }
+  }
+}
+
+test "what was spared in one round makes no difference to the next" {
+  // These first rounds have the same favorites, and are played in many ways.
+  var sequels = Map<Number, List<Text>>()
+  for way in 0..30 {
+    var session = Session(1, 3), dice = random.new(way), later_dice = random.new(0)
+    _ = session.play_round(edit dice)
+    winner = session.scorecard.past_winners()[0]
+    sequel = session.play_round(edit later_dice)
+    expect sequels.get_or_insert(winner, sequel) == sequel
   }
 }
