@@ -3,9 +3,15 @@ import unicode
 import ./cards { Card, Measure, Number, Quality, largest_number }
 import ./description { fitting, length_limit }
 import ./game { favorite_count }
+import ./scorecard { Scorecard }
 import ./typing { Command }
 
-pub fn introduction() -> List<Text> {
+pub fn introduction(scorecard: Scorecard) -> List<Text> {
+  if scorecard.is_single_game() { return game_rules() }
+  game_rules() + [""] + match_rules(scorecard.rounds)
+}
+
+fn game_rules() -> List<Text> {
   """
     THE DULLEST NUMBER PRIZE
 
@@ -24,13 +30,27 @@ pub fn introduction() -> List<Text> {
     .map(line => copy line)
 }
 
+fn match_rules(rounds: Int) -> List<Text> {
+  """
+    This is a match of at most {rounds} rounds. Each is a whole game, with new contestants,
+    hands and favorites. You always back first. You move first in odd rounds, and
+    the computer in even ones. A number that has won a round never returns.
+    A drawn round counts for nobody, and isn't replayed. Whoever wins more rounds
+    wins the match, which ends early if a lead is greater than the rounds left.
+    If you quit, the match is abandoned, and the unfinished round doesn't count.
+    The computer learns your taste from what you backed in finished rounds. If you
+    favor numbers that are hard to describe, or easy ones, it will suspect those.
+    """.lines()
+    .map(line => copy line)
+}
+
 pub fn command_summary() -> Text {
   "You can also type: {Command.all.map(command => command.name).join(", ")}."
 }
 
-pub fn help() -> List<Text> {
+pub fn help(scorecard: Scorecard) -> List<Text> {
   commands = columns(Command.all.map(command => [copy command.name, copy command.purpose]))
-  introduction() + [""] + commands
+  introduction(scorecard) + [""] + commands
 }
 
 pub fn glossary() -> List<Text> {

@@ -54,7 +54,7 @@ fn next_round(seed: u32, scorecard: Scorecard) -> Stage {
 pub fn Session.is_over(self) -> Bool { @stage is :over }
 
 pub fn Session.opening(self) -> List<Text> {
-  guide.introduction() + [guide.command_summary()] + @situation()
+  guide.introduction(@scorecard) + [guide.command_summary()] + @situation()
 }
 
 pub fn Session.respond(edit self, line: Str) -> List<Text> {
@@ -132,7 +132,7 @@ pub fn Session.respond(edit self, line: Str) -> List<Text> {
     :blank => @situation()
     :command(:facts) => guide.facts(@view().0.remaining) + @situation()
     :command(:cards) => guide.glossary() + @situation()
-    :command(:help) => guide.help() + @situation()
+    :command(:help) => guide.help(@scorecard) + @situation()
     :command(:quit) => @leave()
     :command(:pass) | :numbers(_) | :phrase(_) => if @stage is :playing(_) {
       @play(entry)

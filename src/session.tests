@@ -243,3 +243,18 @@ test "what was spared in one round makes no difference to the next" {
     expect sequels.get_or_insert(winner, sequel) == sequel
   }
 }
+
+test "in a match, the opening and help explain its rules" {
+  var session = Session(1, 4)
+  text = each(session.opening(), session.respond("help")).join(" ")
+  for words in ["remarkable to stay", "at most 4 rounds", "odd rounds", "drawn round", "taste"] {
+    expect text.contains(words)
+  }
+}
+
+test "every line of a match fits in 80 columns" {
+  var session = Session(u32.max_value(), 9), lines = session.opening(), dice = random.new(0)
+  lines.append(session.respond("help"))
+  while not session.is_over() { lines.append(session.play_round(edit dice)) }
+  expect lines.filter(line => line.size > 80) == []
+}
