@@ -1,5 +1,5 @@
 #!/usr/bin/env python3
-"""Plays whole games against the built program, and checks what it prints against a second referee.
+"""Plays games and matches against the built program, and checks its lines against a second referee.
 
 This shares no code with the program, and knows only what a player sees. Once the contest has begun,
 it accounts for every line, so that a stray one can't give a secret away.
@@ -12,11 +12,14 @@ import re
 from subprocess import PIPE, Popen
 
 GAMES = 300
+MATCHES = 80
 HUMAN, COMPUTER = 0, 1
 
 # The games have to reach each of these.
 EVENTS = {"a win", "a loss", "a draw", "none fits", "too many fit", "the computer guesses",
-          "the computer passes"}
+          "the computer passes", "a match won", "a match lost", "a match drawn",
+          "a match abandoned", "a match ends early", "a lead equals the rounds left",
+          "a number returns"}
 
 
 @functools.lru_cache
@@ -117,10 +120,68 @@ def read_hands(text):
     return hands
 
 
-class Referee:
-    """Follows one game, and adds each kind of event that it meets to `seen`."""
+class Match:
+    """Keeps the score. A single game is a match of one round."""
 
-    def __init__(self, field, hands, mine, seen):
+    def __init__(self, seed, rounds, seen):
+        self.seed, self.rounds, self.seen = seed, rounds, seen
+        self.round = 1
+        self.won = [0, 0]
+        self.winners = set()
+        self.dealt = set()
+
+    def score(self):
+        return f"You have won {self.won[HUMAN]}, and the computer {self.won[COMPUTER]}."
+
+    def heading(self):
+        return [f"Round {self.round} of {self.rounds}. {self.score()}"] if self.rounds > 1 else []
+
+    def check_deal(self, table):
+        *heading, contestants, _, _, prompt = table.splitlines()
+        field = numbers(find(r"^Contestants:([ \d]*)$", contestants))
+        assert heading == self.heading(), table
+        assert len(field) == len(set(field) & set(range(1, 51)) - self.winners) == 12, table
+        assert prompt.startswith("Secretly back 3"), table
+        if self.dealt & set(field):
+            self.seen.add("a number returns")
+        self.dealt.update(field)
+        return field
+
+    def record(self, winner, backer):
+        self.round += 1
+        self.winners.add(winner)
+        if backer is not None:
+            self.won[backer] += 1
+
+    def is_over(self):
+        lead, left = max(self.won) - min(self.won), self.rounds - self.round + 1
+        if 0 < left == lead:
+            self.seen.add("a lead equals the rounds left")
+        if 0 < left < lead:
+            self.seen.add("a match ends early")
+        return left == 0 or lead > left
+
+    def closing(self):
+        if self.rounds == 1:
+            return [f"To play this deal again, use --seed {self.seed}."]
+        count = f"{max(self.won)} to {min(self.won)}."
+        if not self.is_over():
+            event, result = "a match abandoned", f"The match is abandoned. {self.score()}"
+        elif self.won[HUMAN] > self.won[COMPUTER]:
+            event, result = "a match won", f"You win the match, {count}"
+        elif self.won[HUMAN] < self.won[COMPUTER]:
+            event, result = "a match lost", f"The computer wins the match, {count}"
+        else:
+            event, result = "a match drawn", f"The match is drawn, {count}"
+        self.seen.add(event)
+        return [result, f"To play this match again, use --seed {self.seed} --rounds {self.rounds}."]
+
+
+class Referee:
+    """Follows one game of a match, and adds each kind of event that it meets to `seen`."""
+
+    def __init__(self, match, field, hands, mine, seen):
+        self.match = match
         self.dealt = self.field = field
         self.hands = hands
         self.spent = [(), ()]
@@ -143,7 +204,8 @@ class Referee:
         for before, spent, after in zip(self.hands, self.spent, hands):
             assert set(before) - set(after) == set(spent), text
         self.hands, self.spent = hands, [(), ()]
-        contestants, _, _, prompt = text.splitlines()
+        *heading, contestants, _, _, prompt = text.splitlines()
+        assert heading == self.match.heading(), text
         starred = [f"{n}*" if n in self.mine else f"{n}" for n in self.field]
         assert contestants == "Contestants: " + "  ".join(starred), text
         assert prompt == self.prompt(), text
@@ -193,6 +255,8 @@ class Referee:
         suspects = self.spared & set(self.field)
         if suspects and set(self.mine) & set(self.field):
             self.seen.add("the computer guesses")
+            if self.match.round > 1:
+                suspects = self.field  # the human's taste can point to any of them
             guesses = [f'The computer narrows its eyes. "I think you\'re fond of {n}."'
                        for n in suspects]
             assert lines.pop(0) in guesses, report
@@ -207,39 +271,49 @@ class Referee:
             ], report
             self.spent[COMPUTER] = self.hands[COMPUTER]
 
-    def check_ending(self, text, seed):
+    def check_ceremony(self, text):
+        """Records the result, and returns what's printed after the ceremony."""
         [winner] = self.field
         theirs = numbers(find(r"the computer had (.*)", text))
         assert len(theirs) == len(set(theirs) & (set(self.dealt) - set(self.mine))) == 3, text
         assert set(theirs) - {winner} == set(self.revealed), text
         if winner in self.mine:
+            backer = HUMAN
             event, outcome = "a win", f"You backed {winner}. You win!"
         elif winner in theirs:
+            backer = COMPUTER
             event, outcome = "a loss", f"The computer backed {winner}. The computer wins."
         else:
+            backer = None
             event, outcome = "a draw", f"Nobody backed {winner}, so it's a draw. How fittingly dull."
         self.seen.add(event)
-        assert text.splitlines() == [
+        prize = f" round {self.match.round}" if self.match.rounds > 1 else ""
+        *ceremony, rest = text.split("\n", 6)
+        assert ceremony == [
             f"Only {winner} remains. {winner} wins the Dullest Number Prize!",
-            "That makes it the only number ever to win, which is remarkable.",
+            f"That makes it the only number ever to win{prize}, which is remarkable.",
             f"{winner} is disqualified.",
             "",
             f"You had {spaced(sorted(self.mine))}, and the computer had {spaced(theirs)}.",
             outcome,
-            f"To play this deal again, use --seed {seed}.",
         ], text
+        self.match.record(winner, backer)
+        return rest
 
 
-def play(program, seed, seen):
-    dice = random.Random(seed)
-    opening = exchange(program)
-    field = numbers(find(r"^Contestants:([ \d]*)$", opening))
-    assert len(field) == len(set(field) & set(range(1, 51))) == 12, opening
+def play_round(program, match, table, dice, seen):
+    """Plays from a round's first table. Returns what follows its ceremony, or None to quit."""
+    field = match.check_deal(table)
     mine = dice.sample(field, 3)
-    referee = Referee(field, read_hands(opening), mine, seen)
-    _, table = exchange(program, spaced(mine)).split("\n\n")
+    referee = Referee(match, field, read_hands(table), mine, seen)
+    _, *reports = exchange(program, spaced(mine)).split("\n\n")
+    if match.round % 2 == 0:
+        referee.check_computer(reports.pop(0))
+    [table] = reports
     while len(referee.field) > 1:
         referee.check_table(table)
+        if match.rounds > 1 and dice.random() < 0.005:
+            return None
 
         # A card that isn't held is refused, and the table stays as it was.
         card = dice.choice([card for card in QUALITIES if card not in referee.hands[HUMAN]])
@@ -253,17 +327,33 @@ def play(program, seed, seen):
         referee.check_human(line, reports.pop(0))
         if len(referee.field) > 1:
             referee.check_computer(reports.pop(0))
-        table = "\n\n".join(reports)  # or the ceremony, which has two paragraphs
-    referee.check_ending(table, seed)
+        table = "\n\n".join(reports)  # or the ceremony, and what follows it
+    return referee.check_ceremony(table)
+
+
+def play(program, match, seen):
+    dice = random.Random(match.seed)
+    text = "\n" + exchange(program).split("\n\n")[-1]
+    while not match.is_over():
+        assert text.startswith("\n"), text
+        text = play_round(program, match, text[1:], dice, seen)
+        if text is None:
+            parting, text = exchange(program, "quit").split("\n", 1)
+            assert parting == "You slip out. Nobody notices.", parting
+            break
+    assert text.splitlines() == match.closing(), text
 
 
 def main():
     seen = set()
-    for seed in range(GAMES):
-        print("seed", seed)
+    for seed in range(GAMES + MATCHES):
+        rounds = 1 if seed < GAMES else 2 + seed % 8
+        print("seed", seed, "rounds", rounds)
         command = [os.environ["PROGRAM"], "--seed", str(seed)]
+        if rounds > 1:
+            command += ["--rounds", str(rounds)]
         with Popen(command, stdin=PIPE, stdout=PIPE, text=True) as program:
-            play(program, seed, seen)
+            play(program, Match(seed, rounds, seen), seen)
         assert program.returncode == 0
     assert seen == EVENTS, seen
 
