@@ -61,6 +61,7 @@ pub fn Contest.deal(edit rng: Rng, barred: [Number] = []) -> Contest {
 
   numbers = List.filled_by(largest_number, index => Number(index + 1))
   eligible = numbers.filter(number => not barred.has(number))
+  proof enough_remain(numbers, barred)
   field = rng.sample(eligible, field_size).sorted()
   Contest(field, rng.sample(deck, hand_size), rng.sample(deck, hand_size))
 }
@@ -175,7 +176,17 @@ proof fn enough_to_draw(hand: [Card], spent: [Card]) {
   }
 }
 
-proof fn in_or_out(pile: [Card], chosen: [Card]) {
-  claim pile.filter(card => chosen.has(card)).size + pile.filter(card => not chosen.has(card)).size
+// Each barred number takes away at most one.
+proof fn enough_remain(numbers: [Number], barred: [Number]) {
+  require numbers.all_distinct(number => number)
+
+  claim numbers.filter(number => not barred.has(number)).size >= numbers.size - barred.size
+
+  pigeonhole(numbers.filter(number => barred.has(number)), number => number, barred)
+  in_or_out(numbers, barred)
+}
+
+proof fn in_or_out<T: Exact>(pile: [T], chosen: [T]) {
+  claim pile.filter(item => chosen.has(item)).size + pile.filter(item => not chosen.has(item)).size
     == pile.size
 }

@@ -55,6 +55,12 @@ pub fn Game.start(
   claim succeeds == is_fair_backing(choices, contest.remaining)
   claim if succeeds { result.contest == contest and result.accusation() is none }
   claim if succeeds { result.field == contest.remaining }
+
+  // The computer starts with its favorites and the hunches, and remembers nothing else.
+  claim if succeeds {
+    identical(result.computer, Computer(result.computer.favorites, hunches))
+  }
+
   claim if succeeds {
     result.human_favorites.size == favorite_count
       and every number: Number { result.human_favorites.has(number) == choices.has(number) }

@@ -45,6 +45,11 @@ pub fn Session.new(seed: u32, rounds: Rounds = 1) -> Session {
 
 // Each round has a generator of its own, and the first has the one that a single game does.
 fn next_round(seed: u32, scorecard: Scorecard) -> Stage {
+  claim result is :backing(contest, _)
+    and contest.remaining.size == field_size
+    and has_full_hands(contest)
+    and every outcome in scorecard.finished { not contest.remaining.has(outcome.winner) }
+
   round = scorecard.round()
   var rng = if round == 1 { random.new(seed) } else { random.stream(seed, round) }
   contest = Contest.deal(edit rng, scorecard.past_winners())
@@ -80,6 +85,7 @@ pub fn Session.respond(edit self, line: Str) -> List<Text> {
       and old @stage is :playing(game)
       and outcome.backer == game.backer(outcome.winner)
       and outcome.human_favorites == game.human_favorites
+      and outcome.field == game.field
   } else {
     @scorecard.finished == old @scorecard.finished
   }
@@ -103,7 +109,7 @@ pub fn Session.respond(edit self, line: Str) -> List<Text> {
     Game.human_describes returned _ or Game.human_passes returned _ or Game.start returned _
   }
 
-  spec is_even_round = (old @scorecard).round() % 2 == 0
+  spec is_even_round = (old @scorecard).finished.size % 2 == 1
   claim (Game.human_describes returned _
       or Game.human_passes returned _
       or (Game.start returned _ and is_even_round))
@@ -151,6 +157,10 @@ pub fn Session.leave(edit self) -> List<Text> {
 }
 
 fn Session.back(edit self, entry: Entry) -> List<Text> {
+  proved require @stage is :backing(_, _)
+
+  claim never panics except ["deep recursion"]
+
   :backing(contest, rng) = @stage else panic("favorites are chosen only at the start")
   :numbers(choices) = entry else return @refuse("The contest hasn't begun yet.")
   hunches = taste.hunches(@scorecard.finished, contest.remaining)
@@ -166,6 +176,10 @@ fn Session.back(edit self, entry: Entry) -> List<Text> {
 
 // Plays the human's turn, and then the computer's.
 fn Session.play(edit self, entry: Entry) -> List<Text> {
+  proved require @stage is :playing(_)
+
+  claim never panics except ["deep recursion"]
+
   :playing(current) = @stage else panic("turns come only after the backing")
   var game = copy current
   turn = match entry {
@@ -195,6 +209,8 @@ fn Session.finish_round(edit self, outcome: Outcome) -> List<Text> {
 }
 
 fn computer_turn(edit game: Game, seed: u32) -> List<Text> {
+  proved require game.contest.winner() is none
+
   var lines: List<Text> = [""]
   if game.accusation() is some(number) { lines.push(narration.accusation(number)) }
   before = game.contest.remaining
