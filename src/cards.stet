@@ -98,8 +98,6 @@ pub fn Quality.holds(self, value: Value, group: [Value]) -> Bool {
         has_room(other, gap(value, group), group) and not has_room(value, gap(value, group), group)
       }
     }
-
-    cases self
   }
 
   match self {

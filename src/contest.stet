@@ -183,10 +183,9 @@ proof fn enough_remain(numbers: [Number], barred: [Number]) {
   claim numbers.filter(number => not barred.has(number)).size >= numbers.size - barred.size
 
   pigeonhole(numbers.filter(number => barred.has(number)), number => number, barred)
-  in_or_out(numbers, barred)
 }
 
-proof fn in_or_out<T: Exact>(pile: [T], chosen: [T]) {
-  claim pile.filter(item => chosen.has(item)).size + pile.filter(item => not chosen.has(item)).size
+proof fn in_or_out(pile: [Card], chosen: [Card]) {
+  claim pile.filter(card => chosen.has(card)).size + pile.filter(card => not chosen.has(card)).size
     == pile.size
 }

@@ -162,12 +162,7 @@ proof fn narrowing_follows_phrase(
   prove every number: Number { value_of(number, measure) == judged(number, rest) }
   group = pool.map(number => value_of(number, measure))
   prove group == pool.map(number => judged(number, rest))
-  prove every number in pool { group.has(value_of(number, measure)) }
-  prove described(rest, contestants)
-    == pool.filter(number => quality.is_true_of(judged(number, rest), group))
   if phrase.get(at - 1) is some(:negation) {
-    prove described(phrase[at - 1..], contestants)
-      == pool.filter(number => not described(rest, contestants).has(number))
     prove every number in pool {
       described(rest, contestants).has(number)
         == quality.is_true_of(value_of(number, measure), group)

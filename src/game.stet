@@ -220,6 +220,9 @@ pub fn Game.computer_plays(edit self) -> Turn {
     :described(phrase, _) => survivors(phrase, old @contest.remaining)
   }
 
+  // So an opening move can't end the game.
+  claim @contest.remaining.size >= (old @contest.remaining).size - 1
+
   claim match result {
     :passed => has_redrawn(:computer, old @contest.computer_hand, old @contest, @contest)
     :described(phrase, _) => has_redrawn(:computer, phrase, old @contest, @contest)
