@@ -7,6 +7,11 @@ set -eu
 seed=$(sed -n 's/.*--seed \([0-9]*\)\./\1/p' first)
 "$PROGRAM" --seed "$seed" < /dev/null | diff first -
 
+# So does a match, with its rounds.
+"$PROGRAM" --rounds 9 < /dev/null > first
+options=$(sed -n 's/^To play this match again, use \(.*\)\.$/\1/p' first)
+"$PROGRAM" $options < /dev/null | diff first -
+
 # Bytes that aren't UTF-8, and a line of a million cards, don't spoil the game.
 {
   printf '22 30 45\n\377\376\n'
