@@ -10,6 +10,7 @@ the last number wins. The number is then disqualified for winning.
     stet build
     tmp/main             # a fresh deal
     tmp/main --seed 1    # a particular one
+    tmp/main --rounds 5  # a match of at most five rounds
 
 It reads and prints whole lines. With seed 1, type `22 30 45` to back those numbers, and then
 `not threefold square`:
@@ -38,6 +39,26 @@ The computer suspects the numbers that you could have removed and didn't, so it 
 also tries to keep company for its own favorites, and you can do the same: while two squares remain,
 `square` alone can't touch either.
 
+## Matches
+`--rounds N`, from 2 to 9, plays a match. Each round is a whole game, with new contestants, hands and
+favorites. You always back first. You move first in odd rounds, and the computer in even ones. A
+number that has won a round never returns. A drawn round counts for nobody, and the match ends after
+round N, or as soon as a lead is greater than the number of rounds left. The same seed, rounds and
+typed lines give the same match.
+
+From round 2 on, the computer knows your taste. If your favorites in the finished rounds were hard to
+describe, it suspects the hard numbers, and if they were easy, the easy ones. It adds what you spare
+in this round, and forgets what you spared in the others.
+
+Here is the share of 500 five-round matches that's won by a player who removes a random contestant
+that they can describe and haven't backed, and else passes. Each figure is good to about four points.
+`stet run test/learning.stet` measures them.
+
+| The player backs | Without the learning | With it |
+|-|-:|-:|
+| the three that the fewest descriptions from the whole deck single out | 79.0% | 14.4% |
+| three at random | 31.4% | 33.0% |
+
 ## What's proved, and what's tested
 Proved, for every deal and position:
 - **What a phrase fits.** It fits just the contestants that its cards describe, and none twice. The
@@ -61,19 +82,31 @@ Proved, for every deal and position:
 - **Its secret.** The guess that it says aloud is its own, and after the same play would be the same
   whichever numbers it backed. Its moves can still hint at them, as yours can.
 - **Turns and the ending.** The computer takes one turn after each of yours, unless yours ended the
-  game. Play goes on until you quit or one number is left, and the ceremony is for that number. A
-  refused line or a look-up changes nothing.
+  game, and one straight after your backing in just the even rounds. A game goes on until you quit or
+  one number is left, and the ceremony is for that number. A refused line or a look-up changes
+  nothing.
+- **A match's score.** It starts at nothing. Each ceremony adds one round, which counts for whoever
+  backed its winner, or else for nobody. Nothing else changes it, not even quitting. Unless you quit,
+  the match ends exactly when no round is left or one side can no longer draw level.
+- **Past winners.** A number that has won a round is never a contestant again in that match, so none
+  wins twice.
+- **Your taste.** Apart from its favorites, all that the computer starts a round with is worked out
+  from the new contestants and from each finished round's contestants, result and your favorites. So
+  it owes nothing to what you back in this round.
 - **No crash.** Working out the reply to a line never panics, given enough memory and stack.
 
 The proofs stop there, and these are only tested:
 - Reading what you type, and the session's handing of it to the game and keeping the result.
 - All that's printed, apart from the prompt's count. That includes a failed description's list, who
-  is said to have won, the winner's disqualification, and that no line gives a favorite away.
+  is said to have won a game or a match, the score, the winner's disqualification, and that no line
+  gives a favorite away.
+- What the computer makes of your taste, that any number but a past winner can be dealt, and that
+  round 1 is the single game for its seed.
 - That what you back leaves no trace in the random generator at the start.
 - The sizes, which the claims share with the code: 12 contestants from 1 to 50, hands of 6, 3
   favorites and a length limit of 3.
 - The opening, the end of input and the exit codes, that a game does finish, that the random draws
   are roughly even, and how well the computer plays.
 
-Besides the examples, test/referee.py plays 300 games against the built program, and checks each
-turn's lines with its own version of the rules.
+Besides the examples, test/referee.py plays 300 games and 80 matches against the built program, and
+checks each turn's lines with its own version of the rules.
