@@ -2,17 +2,17 @@
 
 ## Open questions
 This has the answer that the program gives today.
-- **Does my taste show in the computer's spoken guess?** Yes. As in a single game, it says nothing
-  until I've spared a number that's still in this round. It then names the contestant that it
-  suspects most, which my taste can make one that I haven't spared. It could instead guess from its
-  first turn, or name only numbers that I've spared.
+- **What does a gentle computer do when no single card works, but a longer description does?** It
+  plays a longer one, which it chooses just as it would without `--gentle`. It can't keep to one card
+  there without passing, and SPEC.md and rule 4 forbid that pass. It could instead keep to two cards
+  where two will do, or pass as a beginner would, if you change that rule.
 
 ## Rules that must always hold
 1. A description removes a number only if it fits that one and no other that remains, and then it
    removes nothing else.
 2. A failed description lists everything that it fits, and removes nothing.
 3. Nobody plays a card that they don't hold, or more cards than the length limit.
-4. The computer passes only when no description within the length limit works.
+4. The computer passes only when no description within the length limit works, even if it's gentle.
 5. The computer never sees my favorites while they're in the contest. It has to guess.
 6. The game goes on until one number is left. That number wins, for whoever backed it, and is then
    disqualified.
@@ -22,6 +22,7 @@ This has the answer that the program gives today.
 8. The computer learns my taste only from rounds that have ended. What I back in this round is as
    secret as in a single game.
 9. No number wins two rounds of a match.
+10. The same seed, options and typed lines give the same play.
 
 ## Other rules
 - The contestants are from 1 to 50.
@@ -31,6 +32,15 @@ This has the answer that the program gives today.
   play for a draw.
 - A favorite stays secret until it's disqualified.
 - The computer must disqualify its own favorite if nothing else works. I may pass whenever I like.
+- With `--gentle`, the computer plays a single card whenever one works, on every turn of every round.
+  It chooses among those by what it suspects and risks. If they would all remove a favorite of its
+  own, it plays one anyway, even if a longer description would spare them.
+- `--gentle` changes only the computer's choice of move, and not the deal, the favorites, my length
+  limit or how it watches, guesses and learns. The opening and `help` say that it's being gentle, and
+  the last line repeats the option after the others. Without it, no line of play says "gentle".
+- My taste shows in the computer's spoken guess. It says nothing until I've spared a number that's
+  still in this round. It then names the contestant that it suspects most, which my taste can make
+  one that I haven't spared.
 - The computer's spoken guess may name one of its own favorites, since avoiding them would give them
   away.
 - A failed description tells the computer nothing, though a pass does.
@@ -52,7 +62,7 @@ This has the answer that the program gives today.
 - A number is harder to describe than another if fewer descriptions from the whole deck single it
   out, among the twelve that began its round. My taste is how hard my favorites have been, over all
   finished rounds, so hard and easy choices cancel out.
-- Over 500 or more five-round matches, take a player who removes a random contestant that they can
-  describe and haven't backed, and else passes. If they always back the three hardest, they win
-  under 40% of matches. If they back at random, the learning raises their share by five points at
-  most.
+- Over 500 or more five-round matches without `--gentle`, take a player who removes a random
+  contestant that they can describe and haven't backed, and else passes. If they always back the
+  three hardest, they win under 40% of matches. If they back at random, the learning raises their
+  share by five points at most.
