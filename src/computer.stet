@@ -7,14 +7,20 @@ import ./search { Attack, attacks, works }
 
 pub type Computer {
   pub readonly favorites: List<Number>,
+  // Whether it keeps to a single card when it can, as a beginner does.
+  pub readonly is_gentle: Bool,
   // How suspect each number was before the game began, if not 1, from the human's earlier rounds.
   hunches: Map<Number, F64>,
   // How much the human has been seen to spare each number.
   mercy: Map<Number, F64> = Map(),
 }
 
-pub fn Computer.new(favorites: [Number], hunches: Map<Number, F64> = Map()) -> Computer {
-  Computer { favorites, hunches }
+pub fn Computer.new(
+  favorites: [Number],
+  hunches: Map<Number, F64> = Map(),
+  is_gentle: Bool = false,
+) -> Computer {
+  Computer { favorites, is_gentle, hunches }
 }
 
 // Learns from a turn of the human's, who removed a number or else passed. Any other number that
@@ -48,16 +54,18 @@ pub fn Computer.choose(self, contest: Contest, hidden: Size, edit rng: Rng) -> A
   claim if result is some(attack) { foul(attack.phrase, contest.computer_hand) is none }
   claim if result is some(attack) { fitting(attack.phrase, contest.remaining) == [attack.target] }
 
-  // It gives up a favorite of its own only if every description that works would.
+  // It gives up a favorite of its own only if every description that works would. If it's gentle
+  // and plays a single card, the longer ones don't count.
   claim if result is some(attack) and @favorites.has(attack.target) {
     every phrase: List<Card> {
       if works(phrase, contest.computer_hand, contest.remaining) {
         @favorites.has(fitting(phrase, contest.remaining)[0])
+          or (@is_gentle and attack.phrase.size == 1 and phrase.size > 1)
       }
     }
   }
 
-  options = attacks(contest.computer_hand, contest.remaining)
+  options = @options(contest)
   painless = options.filter(attack => not @favorites.has(attack.target))
   candidates = if painless.is_empty() { options } else { painless }
 
@@ -67,6 +75,14 @@ pub fn Computer.choose(self, contest: Contest, hidden: Size, edit rng: Rng) -> A
   best =
     try targets.max_by(target => @chance_of_hit(target, contest, hidden) - @risk(target, contest))
   try candidates.first_where(attack => attack.target == best)
+}
+
+// The descriptions that it chooses among. Even a gentle computer may not pass while any works, so
+// it falls back on the longer ones.
+fn Computer.options(self, contest: Contest) -> List<Attack> {
+  found = attacks(contest.computer_hand, contest.remaining)
+  single_cards = found.filter(attack => attack.phrase.size == 1)
+  if @is_gentle and not single_cards.is_empty() { single_cards } else { found }
 }
 
 fn Computer.suspicion(self, number: Number) -> F64 {

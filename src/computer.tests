@@ -7,7 +7,7 @@ fn move_of(computer: Computer, contest: Contest, seed: Int) -> Attack? {
 
 test "it passes when nothing works" (seed: Int) {
   contest = Contest([14, 22], [], cards_of("even, odd, prime, square, not"))
-  expect move_of(Computer([14]), contest, seed) is none
+  expect move_of(Computer([14], is_gentle: each(false, true)), contest, seed) is none
 }
 
 test "it spares its favorite, and uses the fewest cards" (seed: Int) {
@@ -51,4 +51,35 @@ test "it follows a hunch, until what's spared outweighs it" (seed: Int) {
   computer.watch(Contest([7, 9, 22, 30], cards_of("square"), []), none)
   expect move_of(computer, contest, seed)?.target == 9
   expect computer.prime_suspect(contest.remaining) == 9
+}
+
+test "if it's gentle, it plays the single card that hits what it suspects most" (seed: Int) {
+  // It takes "smallest square" to single out 9.
+  hunches = Map.of_pairs([(Number(9), 8.0), (Number(30), 2.0)])
+  contest = Contest([7, 9, 22, 25, 30], [], cards_of("square, smallest, largest"))
+  expect move_of(Computer([22], hunches), contest, seed)?.target == 9
+  expect move_of(Computer([22], hunches, is_gentle: true), contest, seed)
+    == Attack { phrase: cards_of("largest"), target: 30 }
+}
+
+test "if it's gentle, it still fears the human's longer descriptions" (seed: Int) {
+  // Without 4, the human's "not odd" would single out 22.
+  contest = Contest([4, 7, 9, 22, 31], cards_of("not, odd"), cards_of("smallest, largest"))
+  expect move_of(Computer([22], is_gentle: true), contest, seed)?.target == 31
+}
+
+test "if it's gentle, it spares its favorite only if another single card works" (seed: Int) {
+  computer = Computer([4], is_gentle: true)
+  expect move_of(computer, Contest([4, 7], [], cards_of("square, odd")), seed)?.target == 7
+  expect move_of(computer, Contest([4, 7], [], cards_of("square, not")), seed)
+    == Attack { phrase: cards_of("square"), target: 4 }
+}
+
+test "if it's gentle and no single card works, it plays as usual rather than pass" (seed: Int) {
+  // "even square" singles out 4, and "not even square" 9.
+  contest = Contest([4, 6, 7, 9, 11, 22], [], cards_of("even, square, not"))
+  favorite = each(Number(4), Number(7), Number(9))
+  move = move_of(Computer([favorite], is_gentle: true), contest, seed) else panic("it passed")
+  expect move.phrase.size > 1 and move.target != favorite
+  expect move == move_of(Computer([favorite]), contest, seed)
 }

@@ -51,6 +51,7 @@ pub fn Game.start(
   choices: [Int],
   take rng: Rng,
   hunches: Map<Number, F64> = Map(),
+  is_gentle: Bool = false,
 ) -> Game {
   claim succeeds == is_fair_backing(choices, contest.remaining)
   claim if succeeds { result.contest == contest and result.accusation() is none }
@@ -58,7 +59,7 @@ pub fn Game.start(
 
   // The computer starts with its favorites and the hunches, and remembers nothing else.
   claim if succeeds {
-    identical(result.computer, Computer(result.computer.favorites, hunches))
+    identical(result.computer, Computer(result.computer.favorites, hunches, is_gentle))
   }
 
   claim if succeeds {
@@ -79,7 +80,7 @@ pub fn Game.start(
 
   backed = chosen_favorites(choices, contest.remaining)
   others = contest.remaining.filter(number => not backed.has(number))
-  computer = Computer(rng.sample(others, favorite_count).sorted(), hunches)
+  computer = Computer(rng.sample(others, favorite_count).sorted(), hunches, is_gentle)
   Game { field: contest.remaining, contest, human_favorites: backed.sorted(), computer, rng }
 }
 
@@ -228,11 +229,13 @@ pub fn Game.computer_plays(edit self) -> Turn {
     :described(phrase, _) => has_redrawn(:computer, phrase, old @contest, @contest)
   }
 
-  // It gives up a favorite of its own only if every description that works would.
-  claim if result is :described(_, :disqualified(number)) and @computer.favorites.has(number) {
+  // It gives up a favorite of its own only if every description that works would. If it's gentle
+  // and plays a single card, the longer ones don't count.
+  claim if result is :described(said, :disqualified(number)) and @computer.favorites.has(number) {
     every phrase: List<Card> {
       if works(phrase, old @contest.computer_hand, old @contest.remaining) {
         @computer.favorites.has(fitting(phrase, old @contest.remaining)[0])
+          or (@computer.is_gentle and said.size == 1 and phrase.size > 1)
       }
     }
   }
