@@ -6,9 +6,14 @@ import ./game { favorite_count }
 import ./scorecard { Scorecard }
 import ./typing { Command }
 
-pub fn introduction(scorecard: Scorecard) -> List<Text> {
-  if scorecard.is_single_game() { return game_rules() }
-  game_rules() + [""] + match_rules(scorecard.rounds)
+pub fn introduction(scorecard: Scorecard, is_gentle: Bool) -> List<Text> {
+  var lines = game_rules()
+  if not scorecard.is_single_game() { lines.append([""] + match_rules(scorecard.rounds)) }
+  if is_gentle {
+    lines.append(["", "The computer is being gentle: it plays a single card whenever one works."])
+  }
+
+  lines
 }
 
 fn game_rules() -> List<Text> {
@@ -48,9 +53,9 @@ pub fn command_summary() -> Text {
   "You can also type: {Command.all.map(command => command.name).join(", ")}."
 }
 
-pub fn help(scorecard: Scorecard) -> List<Text> {
+pub fn help(scorecard: Scorecard, is_gentle: Bool) -> List<Text> {
   commands = columns(Command.all.map(command => [copy command.name, copy command.purpose]))
-  introduction(scorecard) + [""] + commands
+  introduction(scorecard, is_gentle) + [""] + commands
 }
 
 pub fn glossary() -> List<Text> {

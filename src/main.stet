@@ -8,6 +8,7 @@ import ./session { Session }
 data Options {
   seed: u32?,          // play a particular deal
   rounds: Rounds = 1,  // play a match of at most N rounds
+  gentle: Bool,        // face a computer that plays a single card when it can
 }
 
 Options is cli.Cli { seed as "--seed N", rounds as "--rounds N" }
@@ -16,8 +17,8 @@ fn print_lines(lines: [Text]) {
   for line in lines { Console.print(line) }
 }
 
-fn play(seed: u32, rounds: Rounds) {
-  var session = Session(seed, rounds), input = io.stdin()
+fn play(seed: u32, rounds: Rounds, is_gentle: Bool) {
+  var session = Session(seed, rounds, is_gentle), input = io.stdin()
   print_lines(session.opening())
   while not session.is_over() {
     print_lines(match input.read_line() {
@@ -30,6 +31,6 @@ fn play(seed: u32, rounds: Rounds) {
 fn main() -> u8 {
   options = cli.read<Options>("dullest") catch e { return cli.report(e) }
   seed = options.seed else u32(Random.below(1_000_000))
-  play(seed, options.rounds) catch e { return io.report(1, "dullest: {e}") }
+  play(seed, options.rounds, options.gentle) catch e { return io.report(1, "dullest: {e}") }
   0
 }

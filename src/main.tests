@@ -51,6 +51,11 @@ test "a number of rounds that's out of range is refused" with scenarios {
 // With seed 1, these lines play a whole game, which the computer wins with 24.
 const passive_game = "22 30 45\n" + "pass\n".repeat(12)
 
+// The numbers that were described, in the order that they left.
+fn departures(output: Str) -> Text {
+  output.lines().filter(line => line.contains(" is unique")).map(line => line.cut(' ').0).join(" ")
+}
+
 test "one round is a single game" with scenarios {
   with_tool(() => {
     result = run_command("--seed 1 --rounds 1", input: "help\n{passive_game}")
@@ -74,8 +79,7 @@ test "a match goes on to round 2, and is abandoned on quit or at the end of inpu
       Contestants: 10  12  22  24  27  30  32  36  37  45  48  49
 
       """)
-    departures = result.stdout.lines().filter(line => line.contains(" is unique"))
-    expect departures.map(line => line.cut(' ').0).join(" ") == "12 37 10 30 49 36 48 22 45 27 32"
+    expect departures(result.stdout) == "12 37 10 30 49 36 48 22 45 27 32"
     expect result.stdout.contains("""
       That makes it the only number ever to win round 1, which is remarkable.
       24 is disqualified.
@@ -94,5 +98,49 @@ test "a match goes on to round 2, and is abandoned on quit or at the end of inpu
       To play this match again, use --seed 1 --rounds 3.
 
       """)
+  })
+}
+
+test "a gentle computer plays one card where the usual one plays three" with scenarios {
+  with_tool(() => {
+    input = "6 10 11\npass\n"
+    expect run_command("--seed 2 --gentle", input: input).stdout.contains("""
+      The computer narrows its eyes. "I think you're fond of 17."
+      The computer says: "smallest".
+      6 is unique, and is disqualified.
+      """)
+    expect run_command("--seed 2", input: input).stdout.contains("""
+      The computer narrows its eyes. "I think you're fond of 17."
+      The computer says: "triangular digit sum odd".
+        odd: 11 17 25 35 37 39
+        triangular digit sum odd: 37
+      37 is unique, and is disqualified.
+      """)
+  })
+}
+
+test "the last line repeats --gentle, after the other options" with scenarios {
+  with_tool(() => {
+    input = each("quit\n", "")
+    single = run_command("--gentle --seed 1", input: input)
+    expect single.exit_code == 0
+    expect single.stdout.ends_with("\nTo play this deal again, use --seed 1 --gentle.\n")
+    result = run_command("--gentle --seed 1 --rounds 3", input: input)
+    expect result.exit_code == 0
+    expect result.stdout.ends_with("""
+
+      The match is abandoned. You have won 0, and the computer 0.
+      To play this match again, use --seed 1 --rounds 3 --gentle.
+
+      """)
+  })
+}
+
+test "without --gentle, the computer plays as usual, and nothing mentions it" with scenarios {
+  with_tool(() => {
+    output = run_command("--seed 1", input: each("", "help\n") + passive_game).stdout
+    expect not output.lower_ascii().contains("gentle")
+    expect departures(output) == "12 37 10 30 49 36 48 22 45 27 32"
+    expect output.contains("The computer backed 24. The computer wins.")
   })
 }

@@ -165,11 +165,15 @@ pub fn ceremony(winner: Number, game: Game, scorecard: Scorecard) -> List<Text> 
 }
 
 // The last lines, whether the play was finished or abandoned.
-pub fn closing(scorecard: Scorecard, seed: u32) -> List<Text> {
-  if scorecard.is_single_game() { return ["To play this deal again, use --seed {seed}."] }
+pub fn closing(scorecard: Scorecard, seed: u32, is_gentle: Bool) -> List<Text> {
+  gentle = if is_gentle { " --gentle" } else { "" }
+  if scorecard.is_single_game() {
+    return ["To play this deal again, use --seed {seed}{gentle}."]
+  }
+
   [
     match_result(scorecard),
-    "To play this match again, use --seed {seed} --rounds {scorecard.rounds}.",
+    "To play this match again, use --seed {seed} --rounds {scorecard.rounds}{gentle}.",
   ]
 }
 

@@ -11,7 +11,7 @@ import ./typing { Entry }
 
 type Stage = backing(Contest, Rng) | playing(Game) | over
 
-pub type Session { seed: u32, scorecard: Scorecard, stage: Stage }
+pub type Session { seed: u32, is_gentle: Bool, scorecard: Scorecard, stage: Stage }
   // Whenever it waits for a line, there's still a contest to play, and both hands are full.
   claim match @stage {
     :backing(contest, _) => contest.remaining.size == field_size and has_full_hands(contest)
@@ -35,12 +35,12 @@ spec fn has_full_hands(contest: Contest) -> Bool {
   is_full(contest.human_hand) and is_full(contest.computer_hand)
 }
 
-pub fn Session.new(seed: u32, rounds: Rounds = 1) -> Session {
+pub fn Session.new(seed: u32, rounds: Rounds = 1, is_gentle: Bool = false) -> Session {
   claim result.scorecard.rounds == rounds and result.scorecard.finished.is_empty()
   claim result.stage is :backing(_, _)
 
   scorecard = Scorecard(rounds)
-  Session { seed, scorecard, stage: next_round(seed, scorecard) }
+  Session { seed, is_gentle, scorecard, stage: next_round(seed, scorecard) }
 }
 
 // Each round has a generator of its own, and the first has the one that a single game does.
@@ -59,7 +59,7 @@ fn next_round(seed: u32, scorecard: Scorecard) -> Stage {
 pub fn Session.is_over(self) -> Bool { @stage is :over }
 
 pub fn Session.opening(self) -> List<Text> {
-  guide.introduction(@scorecard) + [guide.command_summary()] + @situation()
+  guide.introduction(@scorecard, @is_gentle) + [guide.command_summary()] + @situation()
 }
 
 pub fn Session.respond(edit self, line: Str) -> List<Text> {
@@ -116,7 +116,7 @@ pub fn Session.respond(edit self, line: Str) -> List<Text> {
     == (Game.computer_plays called or narration.ceremony called)
 
   // All that the computer brings to a round comes from the finished ones and the new table.
-  claim before Game.start(contest, _, _, hunches) {
+  claim before Game.start(contest, _, _, hunches, _) {
     old @stage is :backing(dealt, _)
       and contest == dealt
       and identical(hunches, taste.hunches(old @scorecard.finished, contest.remaining))
@@ -138,7 +138,7 @@ pub fn Session.respond(edit self, line: Str) -> List<Text> {
     :blank => @situation()
     :command(:facts) => guide.facts(@view().0.remaining) + @situation()
     :command(:cards) => guide.glossary() + @situation()
-    :command(:help) => guide.help(@scorecard) + @situation()
+    :command(:help) => guide.help(@scorecard, @is_gentle) + @situation()
     :command(:quit) => @leave()
     :command(:pass) | :numbers(_) | :phrase(_) => if @stage is :playing(_) {
       @play(entry)
@@ -153,7 +153,7 @@ pub fn Session.leave(edit self) -> List<Text> {
   claim @is_over() and identical(@scorecard, old @scorecard)
 
   @stage = :over
-  ["You slip out. Nobody notices."] + narration.closing(@scorecard, @seed)
+  ["You slip out. Nobody notices."] + narration.closing(@scorecard, @seed, @is_gentle)
 }
 
 fn Session.back(edit self, entry: Entry) -> List<Text> {
@@ -164,7 +164,7 @@ fn Session.back(edit self, entry: Entry) -> List<Text> {
   :backing(contest, rng) = @stage else panic("favorites are chosen only at the start")
   :numbers(choices) = entry else return @refuse("The contest hasn't begun yet.")
   hunches = taste.hunches(@scorecard.finished, contest.remaining)
-  var game = Game.start(contest, choices, rng, hunches) catch e {
+  var game = Game.start(contest, choices, rng, hunches, @is_gentle) catch e {
     return @refuse(narration.bad_backing(e))
   }
 
@@ -205,7 +205,7 @@ fn Session.finish_round(edit self, outcome: Outcome) -> List<Text> {
 
   @scorecard.record(outcome)
   @stage = if @scorecard.is_decided() { :over } else { next_round(@seed, @scorecard) }
-  if @is_over() { narration.closing(@scorecard, @seed) } else { @situation() }
+  if @is_over() { narration.closing(@scorecard, @seed, @is_gentle) } else { @situation() }
 }
 
 fn computer_turn(edit game: Game, seed: u32) -> List<Text> {

@@ -1,3 +1,4 @@
+import ./cards { deck }
 import ./search { attacks }
 
 // Seed 1 deals 10 12 22 24 27 30 32 36 37 45 48 49, and gives the human threefold, square, middle,
@@ -155,7 +156,7 @@ fn expect_secrecy(start: Session, edit dice: Rng) {
 
 test "until a favorite leaves, backing it changes nothing that's printed but its star" (seed: u32) {
   var dice = random.stream(seed, 1)
-  expect_secrecy(Session(seed), edit dice)
+  expect_secrecy(Session(seed, is_gentle: each(false, true)), edit dice)
 }
 
 // A match of 3 with seed 1, whose first round the computer has just won with 24.
@@ -253,8 +254,73 @@ test "in a match, the opening and help explain its rules" {
 }
 
 test "every line of a match fits in 80 columns" {
-  var session = Session(u32.max_value(), 9), lines = session.opening(), dice = random.new(0)
+  var session = Session(u32.max_value(), 9, is_gentle: each(false, true))
+  var lines = session.opening(), dice = random.new(0)
   lines.append(session.respond("help"))
   while not session.is_over() { lines.append(session.play_round(edit dice)) }
   expect lines.filter(line => line.size > 80) == []
+}
+
+fn gentle_game(seed: u32, backing: Str) -> Session {
+  backed(Session(seed, is_gentle: true), backing)
+}
+
+test "against a gentle computer, the human may still play three cards, and is still watched" {
+  var session = gentle_game(1, "22 30 45")
+  reply = session.respond("not threefold square")
+  expect reply[3] == "49 is unique, and is disqualified. Nobody had backed it."
+  expect reply[6..9] == [
+    "The computer narrows its eyes. \"I think you're fond of 12.\"",
+    "The computer says: \"smallest\".",
+    "10 is unique, and is disqualified. Nobody had backed it.",
+  ]
+}
+
+test "a gentle computer spares its favorite when another single card works" {
+  var session = gentle_game(6, "2 6 8")
+  expect session.rivals() == [42, 48, 49]
+  expect session.respond("pass")[3..5] == [
+    "The computer says: \"smallest\".",
+    "2 is unique, and is disqualified. Ouch! It was one of yours.",
+  ]
+}
+
+test "a gentle computer gives up its favorite when no other single card works" {
+  var session = gentle_game(10, "6 7 8")
+  expect session.rivals() == [37, 40, 48]
+  reply = session.respond("pass")
+  expect reply[3..5] == [
+    "The computer says: \"largest\".",
+    "48 is unique, and is disqualified. It was one of the computer's!",
+  ]
+  expect reply.last() == "The computer has 2 favorites left. Play 1 to 3 cards, or pass."
+}
+
+test "a gentle computer that holds `largest` opens round 2 with a single card" {
+  var openings = List<Text>(), dice = random.new(0)
+  for seed in 0..20 {
+    var session = Session(u32(seed), 3, is_gentle: true)
+    _ = session.play_round(edit dice)
+    if session.view().0.computer_hand.has(:quality(:largest)) {
+      openings.push(session.back_first_three()[2])
+    }
+  }
+
+  single_cards = deck.map(card => "The computer says: \"{card.label()}\".")
+  expect openings.size >= 5 and openings.all(line => single_cards.has(line))
+}
+
+test "the opening and help say that the computer is being gentle just when it is" {
+  is_gentle = each(false, true)
+  var session = Session(1, Rounds(each(1, 4)), is_gentle)
+  text = each(session.opening(), session.respond("help")).join(" ")
+  expect text.contains(each("gentle", "The computer is being gentle")) == is_gentle
+}
+
+test "being gentle changes neither the starting table nor the favorites" (seed: u32) {
+  var usual = Session(seed), gentle = Session(seed, is_gentle: true), dice = random.stream(seed, 0)
+  expect gentle.situation() == usual.situation()
+  backing = spaced(dice.sample(usual.view().0.remaining, 3))
+  expect gentle.respond(backing) == usual.respond(backing)
+  expect gentle.rivals() == usual.rivals()
 }
