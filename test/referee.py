@@ -13,13 +13,16 @@ from subprocess import PIPE, Popen
 
 GAMES = 300
 MATCHES = 80
+GENTLE_GAMES = 100
+GENTLE_MATCHES = 24
 HUMAN, COMPUTER = 0, 1
 
 # The games have to reach each of these.
 EVENTS = {"a win", "a loss", "a draw", "none fits", "too many fit", "the computer guesses",
           "the computer passes", "a match won", "a match lost", "a match drawn",
           "a match abandoned", "a match ends early", "a lead equals the rounds left",
-          "a number returns"}
+          "a number returns", "a gentle computer passes", "a gentle computer needs more cards",
+          "a gentle computer gives up a favorite"}
 
 
 @functools.lru_cache
@@ -123,12 +126,16 @@ def read_hands(text):
 class Match:
     """Keeps the score. A single game is a match of one round."""
 
-    def __init__(self, seed, rounds, seen):
-        self.seed, self.rounds, self.seen = seed, rounds, seen
+    def __init__(self, seed, rounds, gentle, seen):
+        self.seed, self.rounds, self.gentle, self.seen = seed, rounds, gentle, seen
         self.round = 1
         self.won = [0, 0]
         self.winners = set()
         self.dealt = set()
+
+    def options(self):
+        rounds = f" --rounds {self.rounds}" if self.rounds > 1 else ""
+        return f"--seed {self.seed}{rounds}{' --gentle' if self.gentle else ''}"
 
     def score(self):
         return f"You have won {self.won[HUMAN]}, and the computer {self.won[COMPUTER]}."
@@ -163,7 +170,7 @@ class Match:
 
     def closing(self):
         if self.rounds == 1:
-            return [f"To play this deal again, use --seed {self.seed}."]
+            return [f"To play this deal again, use {self.options()}."]
         count = f"{max(self.won)} to {min(self.won)}."
         if not self.is_over():
             event, result = "a match abandoned", f"The match is abandoned. {self.score()}"
@@ -174,7 +181,7 @@ class Match:
         else:
             event, result = "a match drawn", f"The match is drawn, {count}"
         self.seen.add(event)
-        return [result, f"To play this match again, use --seed {self.seed} --rounds {self.rounds}."]
+        return [result, f"To play this match again, use {self.options()}."]
 
 
 class Referee:
@@ -188,6 +195,7 @@ class Referee:
         self.mine = mine
         self.revealed = []  # the computer's favorites that have left
         self.spared = set()  # the numbers that the human could have removed, and didn't
+        self.choices = []  # each number that the computer removed, and those that it chose among
         self.seen = seen
 
     def attacks(self, player):
@@ -250,6 +258,15 @@ class Referee:
         else:
             self.check_description(HUMAN, line, report.splitlines())
 
+    def computer_options(self, attacks):
+        """Narrows the descriptions that work to those that the computer may choose among."""
+        if not self.match.gentle:
+            return attacks
+        single_cards = {wording: n for wording, n in attacks.items() if wording in QUALITIES}
+        if not single_cards:
+            self.seen.add("a gentle computer needs more cards")
+        return single_cards or attacks
+
     def check_computer(self, report):
         lines = report.splitlines()
         suspects = self.spared & set(self.field)
@@ -262,10 +279,12 @@ class Referee:
             assert lines.pop(0) in guesses, report
         if attacks := self.attacks(COMPUTER):
             wording = find(r'^The computer says: "(.*)"', report)
-            assert wording in attacks, report
+            options = self.computer_options(attacks)
+            assert wording in options, report
+            self.choices.append((options[wording], set(options.values())))
             self.check_description(COMPUTER, wording, lines)
         else:
-            self.seen.add("the computer passes")
+            self.seen.add("a gentle computer passes" if self.match.gentle else "the computer passes")
             assert lines == [
                 "The computer has no description that works. It passes, and draws a new hand."
             ], report
@@ -277,6 +296,11 @@ class Referee:
         theirs = numbers(find(r"the computer had (.*)", text))
         assert len(theirs) == len(set(theirs) & (set(self.dealt) - set(self.mine))) == 3, text
         assert set(theirs) - {winner} == set(self.revealed), text
+        for removed, targets in self.choices:
+            if removed in theirs:
+                assert targets <= set(theirs), (removed, targets, text)
+                if self.match.gentle:
+                    self.seen.add("a gentle computer gives up a favorite")
         if winner in self.mine:
             backer = HUMAN
             event, outcome = "a win", f"You backed {winner}. You win!"
@@ -333,7 +357,9 @@ def play_round(program, match, table, dice, seen):
 
 def play(program, match, seen):
     dice = random.Random(match.seed)
-    text = "\n" + exchange(program).split("\n\n")[-1]
+    opening = exchange(program)
+    assert ("gentle" in opening) == match.gentle, opening
+    text = "\n" + opening.split("\n\n")[-1]
     while not match.is_over():
         assert text.startswith("\n"), text
         text = play_round(program, match, text[1:], dice, seen)
@@ -346,15 +372,14 @@ def play(program, match, seen):
 
 def main():
     seen = set()
-    for seed in range(GAMES + MATCHES):
-        rounds = 1 if seed < GAMES else 2 + seed % 8
-        print("seed", seed, "rounds", rounds)
-        command = [os.environ["PROGRAM"], "--seed", str(seed)]
-        if rounds > 1:
-            command += ["--rounds", str(rounds)]
-        with Popen(command, stdin=PIPE, stdout=PIPE, text=True) as program:
-            play(program, Match(seed, rounds, seen), seen)
-        assert program.returncode == 0
+    for gentle, games, matches in (False, GAMES, MATCHES), (True, GENTLE_GAMES, GENTLE_MATCHES):
+        for seed in range(games + matches):
+            match = Match(seed, 1 if seed < games else 2 + seed % 8, gentle, seen)
+            print(match.options())
+            command = [os.environ["PROGRAM"], *match.options().split()]
+            with Popen(command, stdin=PIPE, stdout=PIPE, text=True) as program:
+                play(program, match, seen)
+            assert program.returncode == 0
     assert seen == EVENTS, seen
 
 
