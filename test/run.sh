@@ -12,6 +12,18 @@ seed=$(sed -n 's/.*--seed \([0-9]*\)\./\1/p' first)
 options=$(sed -n 's/^To play this match again, use \(.*\)\.$/\1/p' first)
 "$PROGRAM" $options < /dev/null | diff first -
 
+# The same lines repeat a whole gentle match. Each round tries every backing, and then passes.
+awk 'BEGIN {
+  for (round = 1; round <= 3; round++) {
+    for (a = 1; a <= 50; a++) for (b = 1; b < a; b++) for (c = 1; c < b; c++) print a, b, c
+    for (turn = 1; turn <= 200; turn++) print "pass"
+  }
+}' > lines
+"$PROGRAM" --gentle --rounds 3 < lines > first
+grep -Eq '^(You win the match|The computer wins the match|The match is drawn)' first
+options=$(sed -n 's/^To play this match again, use \(.*\)\.$/\1/p' first)
+"$PROGRAM" $options < lines | diff first -
+
 # Bytes that aren't UTF-8, and a line of a million cards, don't spoil the game.
 {
   printf '22 30 45\n\377\376\n'
