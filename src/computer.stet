@@ -26,7 +26,7 @@ pub fn Computer.new(
 // Learns from a turn of the human's, who removed a number or else passed. Any other number that
 // they could have removed may be a favorite, the more so if it was an obvious target.
 pub fn Computer.watch(edit self, before: Contest, removed: Number?) {
-  claim @favorites == old @favorites
+  claim @favorites == old @favorites and @is_gentle == old @is_gentle
 
   note_spared(edit @mercy, before, removed)
 }
@@ -53,6 +53,13 @@ pub fn Computer.choose(self, contest: Contest, hidden: Size, edit rng: Rng) -> A
 
   claim if result is some(attack) { foul(attack.phrase, contest.computer_hand) is none }
   claim if result is some(attack) { fitting(attack.phrase, contest.remaining) == [attack.target] }
+
+  // If it's gentle, it plays more than one card only when no single card works.
+  claim if @is_gentle and result is some(attack) and attack.phrase.size != 1 {
+    every phrase: List<Card> {
+      if works(phrase, contest.computer_hand, contest.remaining) { phrase.size > 1 }
+    }
+  }
 
   // It gives up a favorite of its own only if every description that works would. If it's gentle
   // and plays a single card, the longer ones don't count.

@@ -37,6 +37,7 @@ pub type Game {
   }
 
   claim every method { @field == old @field }
+  claim every method { @computer.is_gentle == old @computer.is_gentle }
 
 // The right number of different contestants.
 spec fn is_fair_backing(choices: [Int], contestants: [Number]) -> Bool {
@@ -56,6 +57,8 @@ pub fn Game.start(
   claim succeeds == is_fair_backing(choices, contest.remaining)
   claim if succeeds { result.contest == contest and result.accusation() is none }
   claim if succeeds { result.field == contest.remaining }
+
+  claim if succeeds { result.is_gentle() == is_gentle }
 
   // The computer starts with its favorites and the hunches, and remembers nothing else.
   claim if succeeds {
@@ -103,6 +106,8 @@ fn chosen_favorites(choices: [Int], contestants: [Number]) -> List<Number> {
 
   backed
 }
+
+pub spec fn Game.is_gentle(self) -> Bool { @computer.is_gentle }
 
 pub fn Game.backer(self, number: Number) -> Player? {
   claim (result == :human) == @human_favorites.has(number)
@@ -227,6 +232,13 @@ pub fn Game.computer_plays(edit self) -> Turn {
   claim match result {
     :passed => has_redrawn(:computer, old @contest.computer_hand, old @contest, @contest)
     :described(phrase, _) => has_redrawn(:computer, phrase, old @contest, @contest)
+  }
+
+  // If it's gentle, it plays more than one card only when no single card works.
+  claim if @computer.is_gentle and result is :described(said, _) and said.size != 1 {
+    every phrase: List<Card> {
+      if works(phrase, old @contest.computer_hand, old @contest.remaining) { phrase.size > 1 }
+    }
   }
 
   // It gives up a favorite of its own only if every description that works would. If it's gentle

@@ -6,13 +6,14 @@ part of game
 pub proof fn computer_starts_blind(
   contest: Contest,
   hunches: Map<Number, F64>,
+  is_gentle: Bool,
   choices: [Int],
   rng: Rng,
   other_choices: [Int],
   other_rng: Rng,
 ) {
-  claim if Game.start(contest, choices, rng, hunches) returns game
-      and Game.start(contest, other_choices, other_rng, hunches) returns other
+  claim if Game.start(contest, choices, rng, hunches, is_gentle) returns game
+      and Game.start(contest, other_choices, other_rng, hunches, is_gentle) returns other
       and other.computer.favorites == game.computer.favorites {
     identical(game, Game { ..other, human_favorites: game.human_favorites, rng: game.rng })
   }

@@ -26,6 +26,10 @@ pub type Session { seed: u32, is_gentle: Bool, scorecard: Scorecard, stage: Stag
     :over => true
   }
 
+  // The computer is gentle in every round, or in none.
+  claim if @stage is :playing(game) { game.is_gentle() == @is_gentle }
+  claim every method { @is_gentle == old @is_gentle }
+
 spec fn is_next_round(contest: Contest, scorecard: Scorecard) -> Bool {
   not scorecard.is_decided()
     and every outcome in scorecard.finished { not contest.remaining.has(outcome.winner) }
@@ -37,7 +41,7 @@ spec fn has_full_hands(contest: Contest) -> Bool {
 
 pub fn Session.new(seed: u32, rounds: Rounds = 1, is_gentle: Bool = false) -> Session {
   claim result.scorecard.rounds == rounds and result.scorecard.finished.is_empty()
-  claim result.stage is :backing(_, _)
+  claim result.stage is :backing(_, _) and result.is_gentle == is_gentle
 
   scorecard = Scorecard(rounds)
   Session { seed, is_gentle, scorecard, stage: next_round(seed, scorecard) }
@@ -121,6 +125,9 @@ pub fn Session.respond(edit self, line: Str) -> List<Text> {
       and contest == dealt
       and identical(hunches, taste.hunches(old @scorecard.finished, contest.remaining))
   }
+
+  // Each of the computer's moves is as gentle as was asked for, even a round's opening one.
+  claim before Game.computer_plays(game) { game.is_gentle() == old @is_gentle }
 
   // The guess that's said aloud is the computer's own.
   claim before narration.accusation(number) { last Game.accusation returned some(number) }
