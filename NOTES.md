@@ -5,7 +5,8 @@ This has the answer that the program gives today.
 - **What does a gentle computer do when no single card works, but a longer description does?** It
   plays a longer one, which it chooses just as it would without `--gentle`. It can't keep to one card
   there without passing, and SPEC.md and rule 4 forbid that pass. It could instead keep to two cards
-  where two will do, or pass as a beginner would, if you change that rule.
+  where two will do, or pass as a beginner would, if you change that rule. Against a one-card player,
+  this is about one in five of its descriptions.
 
 ## Rules that must always hold
 1. A description removes a number only if it fits that one and no other that remains, and then it

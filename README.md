@@ -11,6 +11,7 @@ the last number wins. The number is then disqualified for winning.
     tmp/main             # a fresh deal
     tmp/main --seed 1    # a particular one
     tmp/main --rounds 5  # a match of at most five rounds
+    tmp/main --gentle    # an opponent for beginners
 
 It reads and prints whole lines. With seed 1, type `22 30 45` to back those numbers, and then
 `not threefold square`:
@@ -39,11 +40,28 @@ The computer suspects the numbers that you could have removed and didn't, so it 
 also tries to keep company for its own favorites, and you can do the same: while two squares remain,
 `square` alone can't touch either.
 
+## A gentle opponent
+With `--gentle`, the computer describes with a single card, as a beginner does, in a single game or
+in every round of a match. Among the single cards that work, it chooses by what it suspects and what
+it risks. If they would all remove a favorite of its own, it plays one anyway. When no single card
+works, it plays a longer description as it usually would, since it may pass only when nothing works.
+
+The rest of the game is the same. A seed and a backing give the same starting table and favorites,
+you can play up to three cards, and the computer still watches, guesses and learns.
+
+Here is what was won, in one run by hand, by a player who backs at random and only ever plays one
+card. They remove a random contestant that they can describe and haven't backed, and else pass.
+
+| | Without `--gentle` | With it |
+|-|-:|-:|
+| 1,000 single games | 15% | 37% |
+| 500 five-round matches | 4% | 42% |
+
 ## Matches
 `--rounds N`, from 2 to 9, plays a match. Each round is a whole game, with new contestants, hands and
 favorites. You always back first. You move first in odd rounds, and the computer in even ones. A
 number that has won a round never returns. A drawn round counts for nobody, and the match ends after
-round N, or as soon as a lead is greater than the number of rounds left. The same seed, rounds and
+round N, or as soon as a lead is greater than the number of rounds left. The same seed, options and
 typed lines give the same match.
 
 From round 2 on, the computer knows your taste. If your favorites in the finished rounds were hard to
@@ -52,12 +70,15 @@ in this round, and forgets what you spared in the others.
 
 Here is the share of 500 five-round matches that's won by a player who removes a random contestant
 that they can describe and haven't backed, and else passes. Each figure is good to about four points.
-`stet run test/learning.stet` measures them.
+`stet run test/learning.stet` measures them, without `--gentle`.
 
 | The player backs | Without the learning | With it |
 |-|-:|-:|
 | the three that the fewest descriptions from the whole deck single out | 79.0% | 14.4% |
 | three at random | 31.4% | 33.0% |
+
+The learning can be bluffed, since hard and easy choices cancel out. Backing the three hardest in odd
+rounds and the three easiest in even ones won 445 of 500 five-round matches, without `--gentle`.
 
 ## What's proved, and what's tested
 Proved, for every deal and position:
@@ -73,8 +94,12 @@ Proved, for every deal and position:
   other player's hand stays as it was.
 - **The favorites.** You can back any three different contestants, and nothing else. The computer
   gets three of the others, and no turn changes them. The prompt says how many of its remain.
-- **The computer's play.** It passes only when no phrase that it may play works, and the ones that it
-  plays never fail. It removes a favorite of its own only when every phrase that works would.
+- **The computer's play.** Gentle or not, it passes only when no phrase within the length limit
+  works, and the ones that it plays never fail. It removes a favorite of its own only when every
+  phrase that works would, except that when it's gentle and plays a single card, only the single
+  cards count.
+- **Gentleness.** A session that starts gentle is gentle on each of the computer's turns, in every
+  round, and any other session never is. A gentle computer plays a single card whenever one works.
 - **Your secret.** Once the computer has been dealt its favorites, which of the others you back makes
   no difference to what it starts out knowing. With the same random draws, nor does it change what
   the computer guesses, plays or remembers after either player's turn, except for how many of yours
@@ -90,9 +115,9 @@ Proved, for every deal and position:
   the match ends exactly when no round is left or one side can no longer draw level.
 - **Past winners.** A number that has won a round is never a contestant again in that match, so none
   wins twice.
-- **Your taste.** Apart from its favorites, all that the computer starts a round with is worked out
-  from the new contestants and from each finished round's contestants, result and your favorites. So
-  it owes nothing to what you back in this round.
+- **Your taste.** Apart from its favorites and whether it's gentle, all that the computer starts a
+  round with is worked out from the new contestants and from each finished round's contestants,
+  result and your favorites. So it owes nothing to what you back in this round.
 - **No crash.** Working out the reply to a line never panics, given enough memory and stack.
 
 The proofs stop there, and these are only tested:
@@ -102,6 +127,9 @@ The proofs stop there, and these are only tested:
   gives a favorite away.
 - What the computer makes of your taste, that any number but a past winner can be dealt, and that
   round 1 is the single game for its seed.
+- That `--gentle` reaches the session and leaves the starting table and the favorites alone, and
+  which of the single cards the computer prefers.
+- That the same seed, options and typed lines give the same play.
 - That what you back leaves no trace in the random generator at the start.
 - The sizes, which the claims share with the code: 12 contestants from 1 to 50, hands of 6, 3
   favorites and a length limit of 3.
@@ -109,4 +137,4 @@ The proofs stop there, and these are only tested:
   are roughly even, and how well the computer plays.
 
 Besides the examples, test/referee.py plays 300 games and 80 matches against the built program, and
-checks each turn's lines with its own version of the rules.
+another 100 and 24 with `--gentle`. It checks each turn's lines with its own version of the rules.
