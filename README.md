@@ -82,59 +82,58 @@ rounds and the three easiest in even ones won 445 of 500 five-round matches, wit
 
 ## What's proved, and what's tested
 Proved, for every deal and position:
-- **What a phrase fits.** It fits just the contestants that its cards describe, and none twice. The
-  meanings are `Quality.is_true_of` in src/cards.stet and `described` in src/description.stet.
-- **Who leaves.** On either player's turn, a description removes a number if and only if it fits
-  exactly one, and then only that number leaves. Otherwise the verdict has everything that it fits,
-  and nothing changes. A pass removes nobody.
-- **What can be played.** A phrase is accepted if and only if it's grammatical, is within the length
-  limit, and uses only cards in that player's hand, once each. That goes for the computer too.
+- **What a description fits.** It fits just the contestants that its cards describe, and none twice.
+  The meanings are `Quality.is_true_of` in src/cards.stet and `described` in src/description.stet.
+- **Who leaves.** On either player's turn, a description that fits exactly one number removes that
+  number and no other. Any other description fails, finds everything that it fits, and changes
+  nothing. A pass removes nobody.
+- **What can be played.** Either player can play a description if and only if it's grammatical, is
+  within the length limit, and uses only cards in their hand, once each.
 - **The cards.** A deal has a full field of different numbers, and each hand is always full, with no
   card twice. A description that works replaces just its own cards, and a pass the whole hand. The
   other player's hand stays as it was.
 - **The favorites.** You can back any three different contestants, and nothing else. The computer
-  gets three of the others, and no turn changes them. The prompt says how many of its remain.
-- **The computer's play.** Gentle or not, it passes only when no phrase within the length limit
-  works, and the ones that it plays never fail. It removes a favorite of its own only when every
-  phrase that works would, except that when it's gentle and plays a single card, only the single
-  cards count.
-- **Gentleness.** A session that starts gentle is gentle on each of the computer's turns, in every
-  round, and any other session never is. A gentle computer plays a single card whenever one works.
-- **Your secret.** Once the computer has been dealt its favorites, which of the others you back makes
-  no difference to what it starts out knowing. With the same random draws, nor does it change what
-  the computer guesses, plays or remembers after either player's turn, except for how many of yours
-  remain.
-- **Its secret.** The guess that it says aloud is its own, and after the same play would be the same
-  whichever numbers it backed. Its moves can still hint at them, as yours can.
+  gets three of the others. No turn changes them, and those that remain are counted correctly.
+- **The computer's play.** Its descriptions never fail, and it passes only when none within the
+  length limit works. It removes a favorite of its own only when every description that works would,
+  or, if it's gentle and plays a single card, when every single card that works would.
+- **Gentleness.** A gentle computer plays a single card whenever one works, in every round.
+- **Your secret.** The computer knows that you didn't back its favorites, and how many of yours
+  remain. Beyond that, given the same play and the same random draws, it guesses, plays and remembers
+  the same whichever numbers you backed in this round.
+- **Its secret.** The guess that it says aloud comes only from what it suspected when the round began
+  and what it has seen you play. Its own favorites make no difference to what it learns from your
+  play, or to how it picks the guess. Its moves can still hint at them, as yours can.
 - **Turns and the ending.** The computer takes one turn after each of yours, unless yours ended the
-  game, and one straight after your backing in just the even rounds. A game goes on until you quit or
-  one number is left, and the ceremony is for that number. A refused line or a look-up changes
-  nothing.
-- **A match's score.** It starts at nothing. Each ceremony adds one round, which counts for whoever
-  backed its winner, or else for nobody. Nothing else changes it, not even quitting. Unless you quit,
-  the match ends exactly when no round is left or one side can no longer draw level.
+  game. It moves first in the even rounds, and in no others. A game goes on until you quit or one
+  number is left, and that number wins. A refused line or a look-up changes nothing.
+- **A match's score.** It starts at nothing. Each finished round counts once for whoever backed its
+  winner, or else for nobody. Nothing else changes the score, not even quitting. Unless you quit, the
+  match ends exactly when no round is left or one side can no longer draw level.
 - **Past winners.** A number that has won a round is never a contestant again in that match, so none
   wins twice.
-- **Your taste.** Apart from its favorites and whether it's gentle, all that the computer starts a
-  round with is worked out from the new contestants and from each finished round's contestants,
-  result and your favorites. So it owes nothing to what you back in this round.
-- **No crash.** Working out the reply to a line never panics, given enough memory and stack.
+- **Your taste.** The computer learns it only from finished rounds: their contestants, their results
+  and what you backed. So it owes nothing to what you back in this round.
+- **No crash.** Working out the reply to a line never crashes, given enough memory and stack.
 
 The proofs stop there, and these are only tested:
-- Reading what you type, and the session's handing of it to the game and keeping the result.
-- All that's printed, apart from the prompt's count. That includes a failed description's list, who
-  is said to have won a game or a match, the score, the winner's disqualification, and that no line
-  gives a favorite away.
-- What the computer makes of your taste, that any number but a past winner can be dealt, and that
-  round 1 is the single game for its seed.
-- That `--gentle` reaches the session and leaves the starting table and the favorites alone, and
-  which of the single cards the computer prefers.
-- That the same seed, options and typed lines give the same play.
-- That what you back leaves no trace in the random generator at the start.
-- The sizes, which the claims share with the code: 12 contestants from 1 to 50, hands of 6, 3
-  favorites and a length limit of 3.
-- The opening, the end of input and the exit codes, that a game does finish, that the random draws
-  are roughly even, and how well the computer plays.
+- That what you type is read correctly and is the move that gets played, and that the game carries on
+  from where that move left it.
+- All that's printed. That includes a failed description's list, the prompt's count of favorites, who
+  is said to have won, the score, the winner's disqualification, and that no line gives a favorite
+  away.
+- That the computer is gentle when you give `--gentle` and plays as usual when you don't, and that
+  the option leaves the starting table and the favorites alone.
+- Which description the computer prefers, what it makes of your taste, and how well it plays.
+- That the same seed, options and typed lines give the same play, and that round 1 is the single game
+  for its seed.
+- That the random draws are roughly even and don't depend on what you back, and that any number but a
+  past winner can be dealt.
+- The sizes: 12 contestants from 1 to 50, hands of 6, 3 favorites and a length limit of 3.
+- The opening, the end of input, the exit codes, and that a game does finish.
+
+One part of the computer's secret is neither proved nor tested, and has only been checked by reading
+the code: what it suspects when a round begins doesn't depend on which numbers it backs.
 
 Besides the examples, test/referee.py plays 300 games and 80 matches against the built program, and
 another 100 and 24 with `--gentle`. It checks each turn's lines with its own version of the rules.
