@@ -41,3 +41,32 @@ committed program has none of them, but README.md called all three rules proved.
    The tests catch this.
 3. **The prompt shows the wrong count** of the computer's favorites once four numbers are left. The
    referee catches this.
+
+## 2027-01-09, of 01a2918: no bug found
+
+### What I tried, on the built program
+- **The computer's choices,** which the referee only checks for being allowed. I wrote a separate
+  model of its taste, suspicion and risk, with the code's formulas, and followed 1,200 games and
+  matches, half of them gentle. All 27,576 descriptions were a best choice by that model, and all
+  14,625 guesses named a top suspect. The model's suspicions ignore the computer's own favorites, so
+  this tries the gap that README.md names. The guess was right 62% of the time, where chance is 30%.
+- **Play without `--gentle`, against older builds.** 600 games and matches were the same, line for
+  line, as at 08b8cba, before the option. 500 single games were the same as at 27efa7e, before matches.
+- **Look-ups.** 8,034 `facts` tables were right, in fields that had shrunk too. Leaving out the
+  look-ups and refused lines changed no move, guess or deal in those 1,200.
+- **The deals** of 5,000 seeds. Contestants, hands and the computer's favorites were even. No field
+  came twice in rounds 1 and 2, and the same first winner always led to the same second deal.
+- **The figures.** `stet run test/learning.stet` prints README.md's. On other seeds, my one-card player
+  won 14% of games and 5% of matches, and 37% and 42% with `--gentle`. Backing the hardest won 19% of
+  matches, within NOTES.md's 40%. Always passing, or always failing on purpose, gains nothing.
+- **Pasted text:** a byte order mark, no-break spaces, wide digits, quotes, stars and arrow keys. At a
+  terminal: a stop and a resize in mid-line, Ctrl-D in mid-line, non-blocking input and a hang-up.
+  A million moves in a row took under a second.
+
+### For the owner to decide
+Both are small, and the last review's four points still stand.
+1. **A typo in a split `threefold` is blamed on the good half.** With `--seed 1`, type `22 30 45` and
+   `three-flod`. It says `I don't know the word "three".`, though it accepts `three-fold`. It doesn't
+   know `three` by itself, so NOTES.md's rule is kept, and the turn isn't lost.
+2. **The computer stops guessing aloud once my favorites have all gone.** That's sensible and gives
+   nothing away, but NOTES.md's rule for the guess doesn't mention it.
