@@ -324,3 +324,29 @@ test "being gentle changes neither the starting table nor the favorites" (seed: 
   expect gentle.respond(backing) == usual.respond(backing)
   expect gentle.rivals() == usual.rivals()
 }
+
+test "a gentle computer plays two cards where the usual one plays three" {
+  var gentle = gentle_game(44, "34 36 42"), usual = backed(Session(44), "34 36 42")
+  reply = gentle.respond("smallest")
+  expect reply[5] is "The computer says: \"threefold square\"."
+    | "The computer says: \"square threefold\"."
+  expect reply[8] == "36 is unique, and is disqualified. Ouch! It was one of yours."
+
+  usual_reply = usual.respond("smallest")
+  expect usual_reply[5] == "The computer says: \"threefold last digit prime\"."
+  expect usual_reply[8] == "19 is unique, and is disqualified. Nobody had backed it."
+}
+
+test "a gentle computer gives up its favorite rather than play a third card" {
+  var session = gentle_game(400, "7 10 11")
+  reply = session.respond("pass")
+  expect reply[3] == "The computer says: \"triangular middle\"."
+  expect reply[6] == "21 is unique, and is disqualified. It was one of the computer's!"
+}
+
+test "a gentle computer plays three cards when nothing shorter works" {
+  var session = gentle_game(358, "3 7 9")
+  reply = session.respond("pass")
+  expect reply[3] == "The computer says: \"triangular digit sum even\"."
+  expect reply[6] == "24 is unique, and is disqualified. Nobody had backed it."
+}
