@@ -54,10 +54,12 @@ pub fn Computer.choose(self, contest: Contest, hidden: Size, edit rng: Rng) -> A
   claim if result is some(attack) { foul(attack.phrase, contest.computer_hand) is none }
   claim if result is some(attack) { fitting(attack.phrase, contest.remaining) == [attack.target] }
 
-  // If it's gentle, it plays more than one card only when no single card works.
-  claim if @is_gentle and result is some(attack) and attack.phrase.size != 1 {
+  // If it's gentle, no description that works is shorter than the one that it plays.
+  claim if @is_gentle and result is some(attack) {
     every phrase: List<Card> {
-      if works(phrase, contest.computer_hand, contest.remaining) { phrase.size > 1 }
+      if works(phrase, contest.computer_hand, contest.remaining) {
+        phrase.size >= attack.phrase.size
+      }
     }
   }
 

@@ -234,10 +234,12 @@ pub fn Game.computer_plays(edit self) -> Turn {
     :described(phrase, _) => has_redrawn(:computer, phrase, old @contest, @contest)
   }
 
-  // If it's gentle, it plays more than one card only when no single card works.
-  claim if @computer.is_gentle and result is :described(said, _) and said.size != 1 {
+  // If it's gentle, no description that works is shorter than the one that it plays.
+  claim if @computer.is_gentle and result is :described(said, _) {
     every phrase: List<Card> {
-      if works(phrase, old @contest.computer_hand, old @contest.remaining) { phrase.size > 1 }
+      if works(phrase, old @contest.computer_hand, old @contest.remaining) {
+        phrase.size >= said.size
+      }
     }
   }
 

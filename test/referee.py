@@ -21,8 +21,8 @@ HUMAN, COMPUTER = 0, 1
 EVENTS = {"a win", "a loss", "a draw", "none fits", "too many fit", "the computer guesses",
           "the computer passes", "a match won", "a match lost", "a match drawn",
           "a match abandoned", "a match ends early", "a lead equals the rounds left",
-          "a number returns", "a gentle computer passes", "a gentle computer needs more cards",
-          "a gentle computer gives up a favorite"}
+          "a number returns", "a gentle computer passes", "a gentle computer needs 2 cards",
+          "a gentle computer needs 3 cards", "a gentle computer gives up a favorite"}
 
 
 @functools.lru_cache
@@ -262,10 +262,11 @@ class Referee:
         """Narrows the descriptions that work to those that the computer may choose among."""
         if not self.match.gentle:
             return attacks
-        single_cards = {wording: n for wording, n in attacks.items() if wording in QUALITIES}
-        if not single_cards:
-            self.seen.add("a gentle computer needs more cards")
-        return single_cards or attacks
+        phrases = legal_phrases(self.hands[COMPUTER])
+        fewest = min(len(phrases[wording]) for wording in attacks)
+        if fewest > 1:
+            self.seen.add(f"a gentle computer needs {fewest} cards")
+        return {wording: n for wording, n in attacks.items() if len(phrases[wording]) == fewest}
 
     def check_computer(self, report):
         lines = report.splitlines()
