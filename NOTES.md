@@ -1,12 +1,7 @@
 # Notes
 
 ## Open questions
-This has the answer that the program gives today.
-- **What does a gentle computer do when no single card works, but a longer description does?** It
-  plays a longer one, which it chooses just as it would without `--gentle`. It can't keep to one card
-  there without passing, and SPEC.md and rule 4 forbid that pass. It could instead keep to two cards
-  where two will do, or pass as a beginner would, if you change that rule. Against a one-card player,
-  this is about one in five of its descriptions.
+None.
 
 ## Rules that must always hold
 1. A description removes a number only if it fits that one and no other that remains, and then it
@@ -24,6 +19,7 @@ This has the answer that the program gives today.
    secret as in a single game.
 9. No number wins two rounds of a match.
 10. The same seed, options and typed lines give the same play.
+11. A gentle computer never plays more cards than it needs.
 
 ## Other rules
 - The contestants are from 1 to 50.
@@ -33,9 +29,10 @@ This has the answer that the program gives today.
   play for a draw.
 - A favorite stays secret until it's disqualified.
 - The computer must disqualify its own favorite if nothing else works. I may pass whenever I like.
-- With `--gentle`, the computer plays a single card whenever one works, on every turn of every round.
-  It chooses among those by what it suspects and risks. If they would all remove a favorite of its
-  own, it plays one anyway, even if a longer description would spare them.
+- With `--gentle`, the computer plays the fewest cards that work, on every turn of every round. It
+  chooses among the descriptions of that length by what it suspects and risks. If they would all
+  remove a favorite of its own, it plays one anyway, even if a longer description would spare them
+  or win the game.
 - `--gentle` changes only the computer's choice of move, and not the deal, the favorites, my length
   limit or how it watches, guesses and learns. The opening and `help` say that it's being gentle, and
   the last line repeats the option after the others. Without it, no line of play says "gentle".

@@ -41,10 +41,10 @@ also tries to keep company for its own favorites, and you can do the same: while
 `square` alone can't touch either.
 
 ## A gentle opponent
-With `--gentle`, the computer describes with a single card, as a beginner does, in a single game or
-in every round of a match. Among the single cards that work, it chooses by what it suspects and what
-it risks. If they would all remove a favorite of its own, it plays one anyway. When no single card
-works, it plays a longer description as it usually would, since it may pass only when nothing works.
+With `--gentle`, the computer plays the fewest cards that work: one, else two, else three. It does so
+in a single game or in every round of a match, and still passes only when nothing works. Among the
+descriptions of that length, it chooses by what it suspects and what it risks. If they would all
+remove a favorite of its own, it plays one anyway.
 
 The rest of the game is the same. A seed and a backing give the same starting table and favorites,
 you can play up to three cards, and the computer still watches, guesses and learns.
@@ -96,8 +96,8 @@ Proved, for every deal and position:
   gets three of the others. No turn changes them, and those that remain are counted correctly.
 - **The computer's play.** Its descriptions never fail, and it passes only when none within the
   length limit works. It removes a favorite of its own only when every description that works would,
-  or, if it's gentle and plays a single card, when every single card that works would.
-- **Gentleness.** A gentle computer plays a single card whenever one works, in every round.
+  or, if it's gentle, when all the shortest ones would.
+- **Gentleness.** A gentle computer never plays more cards than it needs, in any round.
 - **Your secret.** The computer knows that you didn't back its favorites, and how many of yours
   remain. Beyond that, given the same play and the same random draws, it guesses, plays and remembers
   the same whichever numbers you backed in this round.

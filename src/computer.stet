@@ -7,7 +7,7 @@ import ./search { Attack, attacks, works }
 
 pub type Computer {
   pub readonly favorites: List<Number>,
-  // Whether it keeps to a single card when it can, as a beginner does.
+  // Whether it plays the fewest cards that work, to go easy on a beginner.
   pub readonly is_gentle: Bool,
   // How suspect each number was before the game began, if not 1, from the human's earlier rounds.
   hunches: Map<Number, F64>,
@@ -63,13 +63,13 @@ pub fn Computer.choose(self, contest: Contest, hidden: Size, edit rng: Rng) -> A
     }
   }
 
-  // It gives up a favorite of its own only if every description that works would. If it's gentle
-  // and plays a single card, the longer ones don't count.
+  // It gives up a favorite of its own only if every description that works would. If it's gentle,
+  // the longer ones don't count.
   claim if result is some(attack) and @favorites.has(attack.target) {
     every phrase: List<Card> {
       if works(phrase, contest.computer_hand, contest.remaining) {
         @favorites.has(fitting(phrase, contest.remaining)[0])
-          or (@is_gentle and attack.phrase.size == 1 and phrase.size > 1)
+          or (@is_gentle and phrase.size > attack.phrase.size)
       }
     }
   }
@@ -86,12 +86,12 @@ pub fn Computer.choose(self, contest: Contest, hidden: Size, edit rng: Rng) -> A
   try candidates.first_where(attack => attack.target == best)
 }
 
-// The descriptions that it chooses among. Even a gentle computer may not pass while any works, so
-// it falls back on the longer ones.
+// The descriptions that it chooses among: all that work, or just the shortest if it's gentle.
 fn Computer.options(self, contest: Contest) -> List<Attack> {
   found = attacks(contest.computer_hand, contest.remaining)
-  single_cards = found.filter(attack => attack.phrase.size == 1)
-  if @is_gentle and not single_cards.is_empty() { single_cards } else { found }
+  if not @is_gentle { return found }
+  shortest = found.min_by(attack => attack.phrase.size) else return []
+  found.filter(attack => attack.phrase.size == shortest.phrase.size)
 }
 
 fn Computer.suspicion(self, number: Number) -> F64 {

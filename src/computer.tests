@@ -75,11 +75,20 @@ test "if it's gentle, it spares its favorite only if another single card works" 
     == Attack { phrase: cards_of("square"), target: 4 }
 }
 
-test "if it's gentle and no single card works, it plays as usual rather than pass" (seed: Int) {
+test "if it's gentle and no single card works, it plays two, even at its own favorite" (seed: Int) {
   // "even square" singles out 4, and "not even square" 9.
   contest = Contest([4, 6, 7, 9, 11, 22], [], cards_of("even, square, not"))
   favorite = each(Number(4), Number(7), Number(9))
   move = move_of(Computer([favorite], is_gentle: true), contest, seed) else panic("it passed")
-  expect move.phrase.size > 1 and move.target != favorite
-  expect move == move_of(Computer([favorite]), contest, seed)
+  expect move.phrase.size == 2 and move.target == 4
+  expect move_of(Computer([4]), contest, seed)?.target == 9
+}
+
+test "if it's gentle, it chooses among pairs of cards as among single ones" (seed: Int) {
+  // "even square" singles out 4, and "odd square" 9.
+  contest = Contest([4, 6, 7, 9, 11, 22], [], cards_of("even, odd, square"))
+  (one, other) = each((Number(4), Number(9)), (Number(9), Number(4)))
+  hunches = Map.of_pairs([(one, 2.0)])
+  expect move_of(Computer([22], hunches, is_gentle: true), contest, seed)?.target == one
+  expect move_of(Computer([one], hunches, is_gentle: true), contest, seed)?.target == other
 }

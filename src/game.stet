@@ -243,13 +243,13 @@ pub fn Game.computer_plays(edit self) -> Turn {
     }
   }
 
-  // It gives up a favorite of its own only if every description that works would. If it's gentle
-  // and plays a single card, the longer ones don't count.
+  // It gives up a favorite of its own only if every description that works would. If it's gentle,
+  // the longer ones don't count.
   claim if result is :described(said, :disqualified(number)) and @computer.favorites.has(number) {
     every phrase: List<Card> {
       if works(phrase, old @contest.computer_hand, old @contest.remaining) {
         @computer.favorites.has(fitting(phrase, old @contest.remaining)[0])
-          or (@computer.is_gentle and said.size == 1 and phrase.size > 1)
+          or (@computer.is_gentle and phrase.size > said.size)
       }
     }
   }
