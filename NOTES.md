@@ -38,7 +38,7 @@ None.
   the last line repeats the option after the others. Without it, no line of play says "gentle".
 - My taste shows in the computer's spoken guess. It says nothing until I've spared a number that's
   still in this round. It then names the contestant that it suspects most, which my taste can make
-  one that I haven't spared.
+  one that I haven't spared. It stops guessing aloud once my favorites have all gone.
 - The computer's spoken guess may name one of its own favorites, since avoiding them would give them
   away.
 - A failed description tells the computer nothing, though a pass does.

@@ -54,8 +54,8 @@ card. They remove a random contestant that they can describe and haven't backed,
 
 | | Without `--gentle` | With it |
 |-|-:|-:|
-| 1,000 single games | 15% | 37% |
-| 500 five-round matches | 4% | 42% |
+| 1,000 single games | 17% | 39% |
+| 500 five-round matches | 6% | 52% |
 
 ## Matches
 `--rounds N`, from 2 to 9, plays a match. Each round is a whole game, with new contestants, hands and
@@ -78,7 +78,8 @@ that they can describe and haven't backed, and else passes. Each figure is good 
 | three at random | 31.4% | 33.0% |
 
 The learning can be bluffed, since hard and easy choices cancel out. Backing the three hardest in odd
-rounds and the three easiest in even ones won 445 of 500 five-round matches, without `--gentle`.
+rounds and the three easiest in even ones won more than 400 of 500 five-round matches, without
+`--gentle`.
 
 ## What's proved, and what's tested
 Proved, for every deal and position:
