@@ -48,6 +48,35 @@ test "a bad backing is asked for again" {
   expect_refusal(Session(1), each("pass", "square"), "The contest hasn't begun yet.")
 }
 
+test "a backing's punctuation and filler words are ignored" {
+  var session = Session(1), plain = Session(1)
+  line = each("[22] [30] [45]", "[22, 30, 45]", "22-30-45", "22 - 30 - 45", "The number 22, 30, 45")
+  expect session.respond(line) == plain.respond("22 30 45")
+  expect session.respond("pass") == plain.respond("pass")
+}
+
+test "a line of numbers is refused for its numbers, and not for its punctuation" {
+  expect_refusal(Session(1), "[22] [30]", "You need exactly 3 numbers.")
+  expect_refusal(
+    Session(1),
+    each("22 -30 45", "[22]-30-45", "22--30 45"),
+    "-30 isn't a contestant.",
+  )
+  expect_refusal(
+    started(),
+    each("[22]", "the number 22"),
+    "Describe a number with your cards. You can't just name it.",
+  )
+}
+
+test "a line that mixes numbers with cards is refused" {
+  expect_refusal(
+    each(Session(1), started()),
+    each("[22] [30] [square]", "square -22", "the number 22-square"),
+    "I can't make sense of \"22\" there.",
+  )
+}
+
 test "a line that can't be played doesn't cost the turn" {
   expect_refusal(started(), "prime", "You don't hold \"prime\".")
   expect_refusal(started(), "square square", "You hold only one \"square\".")
