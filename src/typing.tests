@@ -24,6 +24,51 @@ test "punctuation is ignored wherever it falls among the cards" (first: Card, re
   }
 }
 
+// All that a description ignores.
+table Padding | spelling: Str {
+  space       | " "
+  tab         | "\t"
+  comma       | ","
+  hyphen      | "-"
+  opening     | "["
+  closing     | "]"
+  the         | "the"
+  loud_the    | "THE"
+  number      | "number"
+  loud_number | "Number"
+}
+
+fn ends_in_word(line: Str) -> Bool {
+  line.bytes.last() is some(byte) and (byte.is_letter() or byte.is_digit())
+}
+
+// Adds the padding and then the word, with a space wherever two words would run together.
+fn add_padded(edit line: Text, padding: [Padding], word: Str) {
+  for piece in padding.map(each => each.spelling) + [word] {
+    if ends_in_word(line) and ends_in_word(piece) { line.add(" ") }
+    line.add(piece)
+  }
+}
+
+test "a line of numbers ignores all that a description does, except a minus sign" (
+  first: (List<Padding>, u8),
+  rest: List<(List<Padding>, u8)>,
+  ending: List<Padding>,
+) {
+  var line = "", description = "", numbers = List<Int>()
+  for (padding, number) in [first] + rest {
+    add_padded(edit description, padding, "odd")
+    add_padded(edit line, padding, "{number}")
+    is_negative = line.strip_suffix("-{number}") is some(before) and not ends_in_word(before)
+    numbers.push(if is_negative { -Int(number) } else { number })
+  }
+
+  add_padded(edit description, ending, "")
+  add_padded(edit line, ending, "")
+  expect parse(description) == :phrase(List.filled(numbers.size, Card.quality(:odd)))
+  expect parse(line) == :numbers(numbers)
+}
+
 test "commands, numbers and blank lines" {
   expect parse(" PASS ") == :command(:pass)
   expect parse("7, 12 -3") == :numbers([7, 12, -3])
