@@ -14,24 +14,48 @@ pub type Entry = blank | command(Command) | numbers(List<Int>) | phrase(List<Car
 // Why a line can't be read. A misplaced word is one that would do in some other line.
 pub type BadWord = unknown(Text) | misplaced(Text)
 
-// The brackets let a card be typed as it's shown, and the hyphen allows "digit-sum".
-const separators = ascii_set(" \t,[]-")
+// A word of a line, without the punctuation around it.
+data Word { text: Str, has_minus_sign: Bool }
+
+// The brackets let a card be typed as it's shown.
+const separators = ascii_set(" \t,[]")
 
 // These let a description read as English, as in "the largest odd number".
 const fillers: List<Text> = ["the", "number"]
 
 pub fn parse(line: Str) -> Entry {
   lowered = line.lower_ascii()
-  words = lowered.split_in(separators).filter(word => not word.is_empty())
+  var words = words_of(lowered)
   if words.is_empty() { return :blank }
-  if words is [word] and Command.from_name(word) is some(command) { return :command(command) }
+  if words is [word] and Command.from_name(word.text) is some(command) { return :command(command) }
 
-  // This splits again, so that a minus sign stays with its number.
-  numerals = line.split_in(ascii_set(" \t,")).filter(word => not word.is_empty())
-  numbers = numerals.filter_map(word => word.to_int())
-  if numbers.size == numerals.size { return :numbers(numbers) }
+  words.retain(word => not fillers.has(word.text))
+  numbers = words.filter_map(word => word.number())
+  if not numbers.is_empty() and numbers.size == words.size { return :numbers(numbers) }
 
-  :phrase(parse_cards(words.filter(word => not fillers.has(word))))
+  :phrase(parse_cards(words.map(word => word.text)))
+}
+
+// A hyphen parts words too, as in "digit-sum" and "22-30". It's a minus sign if it comes straight
+// before a digit, and not straight after another word.
+fn words_of(line: Str) -> List<Word> {
+  var words = List<Word>()
+  for chunk in line.split_in(separators) {
+    var follows_loose_hyphen = false
+    for text in chunk.split('-') {
+      if text.get(0) is some(first) {
+        words.push(Word { text, has_minus_sign: follows_loose_hyphen and first.is_digit() })
+      }
+
+      follows_loose_hyphen = text.is_empty()
+    }
+  }
+
+  words
+}
+
+fn Word.number(self) -> Int? {
+  if @has_minus_sign { "-{@text}".to_int() } else { @text.to_int() }
 }
 
 fn parse_cards(words: [Str]) -> List<Card> {
