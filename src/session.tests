@@ -262,6 +262,15 @@ test "what's backed in a later round is as secret as in the first" {
   }
 }
 
+test "in round 2, the computer's guess may name a favorite of its own" {
+  var session = backed(Session(2, 2), "6 10 11")
+  for _ in 0..11 { _ = session.respond("pass") }
+  _ = session.respond("1 3 4")
+  expect session.rivals().has(45)
+  expect session.respond("pass")[2]
+    == "The computer narrows its eyes. \"I think you're fond of 45.\""
+}
+
 test "what was spared in one round makes no difference to the next" {
   // These first rounds have the same favorites, and are played in many ways.
   var sequels = Map<Number, List<Text>>()
