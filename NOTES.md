@@ -20,6 +20,8 @@ None.
 9. No number wins two rounds of a match.
 10. The same seed, options and typed lines give the same play.
 11. A gentle computer never plays more cards than it needs.
+12. What the computer suspects, and so the guess that it says aloud, never depends on which numbers
+    it backs, given the same play.
 
 ## Other rules
 - The contestants are from 1 to 50.

@@ -103,8 +103,9 @@ Proved, for every deal and position:
   remain. Beyond that, given the same play and the same random draws, it guesses, plays and remembers
   the same whichever numbers you backed in this round.
 - **Its secret.** The guess that it says aloud comes only from what it suspected when the round began
-  and what it has seen you play. Its own favorites make no difference to what it learns from your
-  play, or to how it picks the guess. Its moves can still hint at them, as yours can.
+  and what it has seen you play. Its own favorites make no difference to what it suspects when a
+  round begins, to what it learns from your play, or to how it picks the guess. Its moves can still
+  hint at them, as yours can.
 - **Turns and the ending.** The computer takes one turn after each of yours, unless yours ended the
   game. It moves first in the even rounds, and in no others. A game goes on until you quit or one
   number is left, and that number wins. A refused line or a look-up changes nothing.
@@ -113,8 +114,8 @@ Proved, for every deal and position:
   match ends exactly when no round is left or one side can no longer draw level.
 - **Past winners.** A number that has won a round is never a contestant again in that match, so none
   wins twice.
-- **Your taste.** The computer learns it only from finished rounds: their contestants, their results
-  and what you backed. So it owes nothing to what you back in this round.
+- **Your taste.** The computer learns it only from finished rounds: their contestants and what you
+  backed. So it owes nothing to what you back in this round, or to what the computer has ever backed.
 - **No crash.** Working out the reply to a line never crashes, given enough memory and stack.
 
 The proofs stop there, and these are only tested:
@@ -133,8 +134,10 @@ The proofs stop there, and these are only tested:
 - The sizes: 12 contestants from 1 to 50, hands of 6, 3 favorites and a length limit of 3.
 - The opening, the end of input, the exit codes, and that a game does finish.
 
-One part of the computer's secret is neither proved nor tested, and has only been checked by reading
-the code: what it suspects when a round begins doesn't depend on which numbers it backs.
+The computer's starting suspicions are checked in two ways. It's proved to begin each round just as a
+computer with no favorites would, apart from knowing which they are (`Game.has_only_hunches` in
+src/secrecy.stet). And a test plays the same moves against computers with different favorites, in
+rounds 1 to 3, and expects the same spoken guesses.
 
 Besides the examples, test/referee.py plays 300 games and 80 matches against the built program, and
 another 100 and 24 with `--gentle`. It checks each turn's lines with its own version of the rules.

@@ -61,9 +61,7 @@ pub fn Game.start(
   claim if succeeds { result.is_gentle() == is_gentle }
 
   // The computer starts with its favorites and the hunches, and remembers nothing else.
-  claim if succeeds {
-    identical(result.computer, Computer(result.computer.favorites, hunches, is_gentle))
-  }
+  claim if succeeds { result.has_only_hunches(hunches) }
 
   claim if succeeds {
     result.human_favorites.size == favorite_count

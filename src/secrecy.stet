@@ -47,6 +47,12 @@ pub proof fn computer_learns_only_from_play(
   )
 }
 
+// The computer is just what it would be if it had been given these hunches and no favorites, and
+// was told its favorites only afterward. So they've made no difference to what it suspects.
+pub spec fn Game.has_only_hunches(self, hunches: Map<Number, F64>) -> Bool {
+  identical(@computer, Computer([], hunches, @computer.is_gentle).backing(@computer.favorites))
+}
+
 // The computer's spoken guess can't give away its own favorites: they make no difference to what it
 // learns from the human's turn, or to whom it names. It learns nothing from its own turn.
 pub proof fn guess_ignores_own_favorites(game: Game, rivals: List<Number>, phrase: List<Card>?) {

@@ -126,6 +126,11 @@ pub fn Session.respond(edit self, line: Str) -> List<Text> {
       and identical(hunches, taste.hunches(old @scorecard.finished, contest.remaining))
   }
 
+  // That's still all that it suspects when the human first moves, whichever numbers it backs.
+  claim if old @stage is :backing(dealt, _) and @stage is :playing(game) {
+    game.has_only_hunches(taste.hunches(old @scorecard.finished, dealt.remaining))
+  }
+
   // Each of the computer's moves is as gentle as was asked for, even a round's opening one.
   claim before Game.computer_plays(game) { game.is_gentle() == old @is_gentle }
 

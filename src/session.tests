@@ -271,6 +271,46 @@ test "in round 2, the computer's guess may name a favorite of its own" {
     == "The computer narrows its eyes. \"I think you're fond of 45.\""
 }
 
+fn guess_in(reply: [Text]) -> Text? { reply.first_where(line => line.contains("you're fond of")) }
+
+// Plays a round after two random backings, and expects the same guesses for as long as the human
+// has the same choices. Returns how many it compared, which is none if the computer backs the same.
+fn expect_same_guesses(start: Session, edit dice: Rng) -> Size {
+  field = start.view().0.remaining
+  var one = backed(start, spaced(dice.sample(field, 3)))
+  var other = backed(start, spaced(dice.sample(field, 3)))
+  if one.rivals() == other.rivals() { return 0 }
+
+  var compared: Size = 0
+  while one.stage is :playing(game)
+      and other.stage is :playing(twin)
+      and game.contest.remaining == twin.contest.remaining
+      and game.contest.human_hand == twin.contest.human_hand {
+    line = any_move(game.contest, edit dice)
+    guesses = (guess_in(one.respond(line)), guess_in(other.respond(line)))
+    if guesses is (some(guess), some(other_guess)) {
+      expect guess == other_guess
+      compared += 1
+    }
+  }
+
+  compared
+}
+
+test "in any round, the computer's guesses are the same whichever numbers it backs" {
+  is_gentle = each(false, true)
+  var compared = [0, 0, 0]
+  for seed in 0..30 {
+    var session = Session(u32(seed), 5, is_gentle), dice = random.stream(seed, 0)
+    for edit count in compared {
+      for _ in 0..3 { count += expect_same_guesses(session, edit dice) }
+      _ = session.play_round(edit dice)
+    }
+  }
+
+  expect compared.all(count => count >= 30)
+}
+
 test "what was spared in one round makes no difference to the next" {
   // These first rounds have the same favorites, and are played in many ways.
   var sequels = Map<Number, List<Text>>()

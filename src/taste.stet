@@ -22,6 +22,16 @@ pub fn hunches(finished: [Outcome], field: [Number]) -> Map<Number, F64> {
   Map.of_pairs(hardness(field).map((number, rank) => (number, strength.pow(lean * rank))))
 }
 
+// Nothing that the computer backed in the finished rounds makes any difference to its hunches.
+pub proof fn hunches_ignore_results(finished: [Outcome], others: [Outcome], field: [Number]) {
+  require others.size == finished.size
+  require every at, outcome in finished {
+    others[at].field == outcome.field and others[at].human_favorites == outcome.human_favorites
+  }
+
+  claim identical(hunches(others, field), hunches(finished, field))
+}
+
 // Runs from -1, for a player who always backs the easiest, to 1, for the hardest.
 fn taste(finished: [Outcome]) -> F64 {
   ranks = finished.flat_map(outcome => ranks_of_favorites(outcome))
