@@ -100,6 +100,19 @@ test "a typo is blamed on the word that has it" {
   expect_refusal(started(), "help me", "I don't know the word \"me\".")
 }
 
+test "a typo in half of `three-fold` is blamed on that half" {
+  var session = started()
+  for (line, reply) in [
+    ("three-flod", "I don't know the word \"flod\"."),
+    ("thre-fold", "I don't know the word \"thre\"."),
+    ("fold", "I can't make sense of \"fold\" there."),
+  ] {
+    expect session.respond(line) == [reply, started().prompt()]
+  }
+
+  expect session.respond("not three-fold square")[3].starts_with("49 is unique")
+}
+
 test "looking something up is free, before and during the contest" {
   var session = each(Session(1), started())
   situation = session.situation()
