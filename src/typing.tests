@@ -82,9 +82,14 @@ test "an unknown or misplaced word is named" {
   expect parse("7 prime") fails :misplaced("7")
 }
 
+// The ways that English would write a card's name.
+fn names_of(card: Card) -> List<Text> {
+  if card == :quality(:threefold) { ["threefold", "three fold"] } else { [card.label()] }
+}
+
 // Every word that the game shows or takes.
 fn vocabulary() -> List<Text> {
-  lines: List<Text> = deck.map(card => card.label())
+  lines: List<Text> = deck.flat_map(card => names_of(card))
     + Command.all.map(command => copy command.name)
     + ["the number 7 22 50"]
   lines.flat_map(line => line.words().map(word => copy word))
@@ -108,6 +113,19 @@ test "a word is called unknown if and only if it is" (before: List<u8>, after: L
 
   typo: Text = "{known_words(before).last() else ""}z"
   expect word_called_unknown(known_words(before) + [typo] + known_words(after)) == typo
+}
+
+test "a typo anywhere in a card's name is blamed on the word that has it" (
+  before: List<u8>,
+  after: List<u8>,
+) {
+  for name in deck.flat_map(card => names_of(card)) {
+    for at in 0..=name.size {
+      words = "{name[..at]}z{name[at..]}".words().map(word => copy word)
+      typo = words.first_where(word => word.has('z'))
+      expect word_called_unknown(known_words(before) + words + known_words(after)) == typo
+    }
+  }
 }
 
 test "no line makes it panic" (line: Text) {
