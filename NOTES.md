@@ -47,7 +47,8 @@ None.
 - Each player draws at random from a deck of their own, which has one of each card. A card that was
   just spent can't come back in that same draw.
 - A line that isn't a legal description is refused with the reason, and doesn't cost the turn.
-  If it has a word that the game doesn't know, the reason names the first such word.
+  If it has a word that the game doesn't know, the reason names the first such word. It knows
+  "three" and "fold", as it does "digit" and "sum".
 - Case, commas, hyphens, square brackets and the words "the" and "number" are ignored in a
   description, and so is the spacing within a card's name. A blank line shows the table again.
 - A line of numbers ignores all that a description does, except that a hyphen is a minus sign if it's

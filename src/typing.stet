@@ -23,6 +23,9 @@ const separators = ascii_set(" \t,[]")
 // These let a description read as English, as in "the largest odd number".
 const fillers: List<Text> = ["the", "number"]
 
+// These are words of a card's name too, though its label runs them together.
+const half_names: List<Text> = ["three", "fold"]
+
 pub fn parse(line: Str) -> Entry {
   lowered = line.lower_ascii()
   var words = words_of(lowered)
@@ -80,6 +83,7 @@ fn is_known(word: Str) -> Bool {
   word.to_int() is not none
     or Command.from_name(word) is not none
     or deck.any(card => card.label().words().has(word))
+    or half_names.has(word)
 }
 
 // Returns the card that the words begin with, and how many of them spell it. It doesn't matter
