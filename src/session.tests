@@ -69,6 +69,13 @@ test "a line of numbers is refused for its numbers, and not for its punctuation"
   )
 }
 
+test "a long number is refused as a number" {
+  long = "99999999999999999999999"
+  expect_refusal(Session(1), "22 30 {long}", "{long} isn't a contestant.")
+  expect_refusal(Session(1), "22 {long}", "You need exactly 3 numbers.")
+  expect_refusal(started(), long, "Describe a number with your cards. You can't just name it.")
+}
+
 test "a line that mixes numbers with cards is refused" {
   expect_refusal(
     each(Session(1), started()),
