@@ -76,6 +76,31 @@ test "a long number is refused as a number" {
   expect_refusal(started(), long, "Describe a number with your cards. You can't just name it.")
 }
 
+type Digit = Int where 0 <= it <= 9
+
+test "a number of any length gets the reply that 777 does" (
+  digits: List<Digit>,
+  others: List<u8>,
+  place: u8,
+) {
+  // Some of these are contestants, so the line may be a good backing but for the one number.
+  vocabulary: List<Text> = ["22", "30", "22", "99", "square", "oops"]
+  words = others.first_items(3).map(pick => vocabulary[pick % vocabulary.size])
+  at = place % (words.size + 1)
+  (before, after) = (words[..at].join(" "), words[at..].join(" "))
+  tail = digits.map(digit => "{digit}").join("")
+  for start in [Session(1), started()] {
+    for prefix in ["", "-", "+", "00", "-00"] {
+      for head in ["777", "9223372036854775807", "9223372036854775808", "1{"0".repeat(99)}"] {
+        var session = copy start, model = copy start
+        expect session.respond("{before} {prefix}{head}{tail} {after}")
+          == model.respond("{before} {prefix}777 {after}")
+            .map(line => line.replace("777", "{head}{tail}"))
+      }
+    }
+  }
+}
+
 test "a line that mixes numbers with cards is refused" {
   expect_refusal(
     each(Session(1), started()),
