@@ -54,6 +54,8 @@ None.
 - A line of numbers ignores all that a description does, except that a hyphen is a minus sign if it's
   straight before a digit, and not straight after a letter or digit. During play, such a line is
   refused, since a number can't just be named. A line that mixes numbers with cards is refused too.
+- A number is a number however many digits it has. A long one is refused as any other that isn't a
+  contestant would be, and is named in full.
 - The end of input is the same as `quit`. A game or a match that's finished or quit prints its seed
   and exits with 0. If the input can't be read, the program says why and exits with 1.
 - `--rounds` takes 1 to 9, and any other value exits with 2, as a bad seed does. With 1, play is a

@@ -4,6 +4,7 @@ import ./cards { Card, Number }
 import ./computer { Computer }
 import ./contest { Contest, Player, Verdict, has_redrawn, survivors }
 import ./description { fitting, foul }
+import ./numeral { Numeral }
 import ./search { works }
 
 part secrecy
@@ -14,7 +15,7 @@ pub const favorite_count = 3
 pub type Turn = passed | described(phrase: List<Card>, verdict: Verdict)
 
 // Why the human can't back these numbers.
-pub type BadBacking = wrong_count | not_a_contestant(Int) | repeated(Int)
+pub type BadBacking = wrong_count | not_a_contestant(Numeral) | repeated(Number)
 
 // What a finished game has made public.
 pub data Outcome {
@@ -40,16 +41,16 @@ pub type Game {
   claim every method { @computer.is_gentle == old @computer.is_gentle }
 
 // The right number of different contestants.
-spec fn is_fair_backing(choices: [Int], contestants: [Number]) -> Bool {
+spec fn is_fair_backing(choices: [Numeral], contestants: [Number]) -> Bool {
   choices.size == favorite_count
     and choices.all_distinct(choice => choice)
-    and every choice in choices { contestants.any(number => number == choice) }
+    and every choice in choices { contestants.any(number => choice == :int(number)) }
 }
 
 // Starts a game in which the human backs these numbers, and the computer is dealt some others.
 pub fn Game.start(
   contest: Contest,
-  choices: [Int],
+  choices: [Numeral],
   take rng: Rng,
   hunches: Map<Number, F64> = Map(),
   is_gentle: Bool = false,
@@ -64,14 +65,15 @@ pub fn Game.start(
   claim if succeeds { result.has_only_hunches(hunches) }
 
   claim if succeeds {
-    result.human_favorites.size == favorite_count
-      and every number: Number { result.human_favorites.has(number) == choices.has(number) }
+    result.human_favorites.size == favorite_count and every number: Number {
+      result.human_favorites.has(number) == choices.has(:int(number))
+    }
   }
 
   claim if succeeds {
     result.computer.favorites.all_distinct(number => number)
       and every number in result.computer.favorites {
-        contest.remaining.has(number) and not choices.has(number)
+        contest.remaining.has(number) and not choices.has(:int(number))
       }
   }
 
@@ -85,20 +87,20 @@ pub fn Game.start(
   Game { field: contest.remaining, contest, human_favorites: backed.sorted(), computer, rng }
 }
 
-fn chosen_favorites(choices: [Int], contestants: [Number]) -> List<Number> {
+fn chosen_favorites(choices: [Numeral], contestants: [Number]) -> List<Number> {
   claim succeeds == is_fair_backing(choices, contestants)
   claim if succeeds {
-    result.size == choices.size and every at, number in result { number == choices[at] }
+    result.size == choices.size and every at, number in result { choices[at] == :int(number) }
   }
 
   if choices.size != favorite_count { fail BadBacking.wrong_count }
   var backed = List<Number>()
   for at, choice in choices {
-    invariant backed.size == at and every i in 0..at { backed[i] == choices[i] }
+    invariant backed.size == at and every i in 0..at { choices[i] == :int(backed[i]) }
 
-    number =
-      contestants.first_where(each => each == choice) else fail BadBacking.not_a_contestant(choice)
-    if backed.has(number) { fail BadBacking.repeated(choice) }
+    number = contestants.first_where(each => choice == :int(each))
+      else fail BadBacking.not_a_contestant(choice)
+    if backed.has(number) { fail BadBacking.repeated(number) }
     backed.push(number)
   }
 

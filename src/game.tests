@@ -1,11 +1,11 @@
 import ./cards { deck, largest_number }
-import ./helpers { cards_of }
+import ./helpers { cards_of, numerals }
 import ./search { attacks }
 
 fn new_game(seed: Int) -> Game {
   var rng = random.new(seed)
   contest = Contest.deal(edit rng)
-  choices = rng.sample(contest.remaining, favorite_count).map(number => Int(number))
+  choices = numerals(rng.sample(contest.remaining, favorite_count))
   Game.start(contest, choices, rng)
 }
 
@@ -24,13 +24,17 @@ fn small_contest() -> Contest {
 
 test "the human backs three different contestants" {
   rng = random.new(0)
-  expect Game.start(small_contest(), each([2, 4], [2, 4, 7, 9]), rng) fails :wrong_count
-  expect Game.start(small_contest(), [2, 4, 5], rng) fails :not_a_contestant(5)
-  expect Game.start(small_contest(), [2, 4, 2], rng) fails :repeated(2)
+  expect Game.start(
+    small_contest(),
+    each(numerals([2, 4]), numerals([2, 4, 7, 9])),
+    rng,
+  ) fails :wrong_count
+  expect Game.start(small_contest(), numerals([2, 4, 5]), rng) fails :not_a_contestant(:int(5))
+  expect Game.start(small_contest(), numerals([2, 4, 2]), rng) fails :repeated(2)
 }
 
 test "the computer backs three others, which it keeps secret" (seed: Int) {
-  game = Game.start(small_contest(), [9, 2, 7], random.new(seed))
+  game = Game.start(small_contest(), numerals([9, 2, 7]), random.new(seed))
   expect game.human_favorites == [2, 7, 9]
   expect game.computer.favorites == [4, 20, 33]
   expect game.revealed_favorites() is none
@@ -39,7 +43,7 @@ test "the computer backs three others, which it keeps secret" (seed: Int) {
 test "what the human backs leaves no trace in the random generator" (seed: Int) {
   var rng = random.new(seed)
   contest = Contest.deal(edit rng)
-  choices = rng.sample(contest.remaining, 6).map(number => Int(number))
+  choices = numerals(rng.sample(contest.remaining, 6))
   var game = Game.start(contest, choices[..3], rng), other = Game.start(contest, choices[3..], rng)
   expect game.rng.bytes(32) == other.rng.bytes(32)
 }
@@ -75,7 +79,7 @@ test "the contestants, the cards and the computer's favorites are drawn evenly" 
 }
 
 test "a failed description teaches the computer nothing" {
-  var game = Game.start(small_contest(), [9, 2, 7], random.new(0))
+  var game = Game.start(small_contest(), numerals([9, 2, 7]), random.new(0))
   expect game.human_describes(cards_of("square")) == :described(cards_of("square"), :failed([4, 9]))
   expect game.accusation() is none
 }

@@ -1,6 +1,7 @@
 import ./cards { Card, Number, deck }
 import ./contest { Player }
 import ./game { Outcome }
+import ./numeral { Numeral }
 import ./scorecard { Rounds, Scorecard }
 
 // Reads cards by their labels, as in "largest, digit sum".
@@ -12,6 +13,8 @@ pub fn cards_of(labels: Str) -> List<Card> {
 fn card_of(label: Str) -> Card {
   deck.first_where(card => card.label() == label) else panic("no such card")
 }
+
+pub fn numerals(numbers: [Number]) -> List<Numeral> { numbers.map(number => Numeral.int(number)) }
 
 pub const me: Player? = :human
 pub const computer: Player? = :computer

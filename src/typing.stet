@@ -1,5 +1,6 @@
 // Makes sense of the lines that the human types.
 import ./cards { Card, deck }
+import ./numeral { Numeral }
 
 pub table Command | purpose: Str {
   pass            | "give up your turn for a whole new hand"
@@ -9,7 +10,7 @@ pub table Command | purpose: Str {
   quit            | "leave"
 }
 
-pub type Entry = blank | command(Command) | numbers(List<Int>) | phrase(List<Card>)
+pub type Entry = blank | command(Command) | numbers(List<Numeral>) | phrase(List<Card>)
 
 // Why a line can't be read. A misplaced word is one that would do in some other line.
 pub type BadWord = unknown(Text) | misplaced(Text)
@@ -57,8 +58,8 @@ fn words_of(line: Str) -> List<Word> {
   words
 }
 
-fn Word.number(self) -> Int? {
-  if @has_minus_sign { "-{@text}".to_int() } else { @text.to_int() }
+fn Word.number(self) -> Numeral? {
+  if @has_minus_sign { Numeral.read("-{@text}") } else { Numeral.read(@text) }
 }
 
 fn parse_cards(words: [Str]) -> List<Card> {
@@ -80,7 +81,7 @@ fn parse_cards(words: [Str]) -> List<Card> {
 }
 
 fn is_known(word: Str) -> Bool {
-  word.to_int() is not none
+  Numeral.read(word) is not none
     or Command.from_name(word) is not none
     or deck.any(card => card.label().words().has(word))
     or half_names.has(word)

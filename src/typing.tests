@@ -55,12 +55,12 @@ test "a line of numbers ignores all that a description does, except a minus sign
   rest: List<(List<Padding>, u8)>,
   ending: List<Padding>,
 ) {
-  var line = "", description = "", numbers = List<Int>()
+  var line = "", description = "", numbers = List<Numeral>()
   for (padding, number) in [first] + rest {
     add_padded(edit description, padding, "odd")
     add_padded(edit line, padding, "{number}")
     is_negative = line.strip_suffix("-{number}") is some(before) and not ends_in_word(before)
-    numbers.push(if is_negative { -Int(number) } else { number })
+    numbers.push(:int(if is_negative { -Int(number) } else { number }))
   }
 
   add_padded(edit description, ending, "")
@@ -71,12 +71,13 @@ test "a line of numbers ignores all that a description does, except a minus sign
 
 test "commands, numbers and blank lines" {
   expect parse(" PASS ") == :command(:pass)
-  expect parse("7, 12 -3") == :numbers([7, 12, -3])
+  expect parse("7, 12 -3") == :numbers([:int(7), :int(12), :int(-3)])
   expect parse(each("", " \t")) == :blank
 }
 
 test "an unknown or misplaced word is named" {
   expect parse("largest dull prime") fails :unknown("dull")
+  expect parse("99999999999999999999999x") fails :unknown("99999999999999999999999x")
   expect parse("largest digit") fails :misplaced("digit")
   expect parse("pass prime") fails :misplaced("pass")
   expect parse("7 prime") fails :misplaced("7")

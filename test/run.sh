@@ -34,6 +34,12 @@ grep -q "I don't know the word" out
 grep -q 'A description has at most 3 cards' out
 grep -q '^49 is unique' out
 
+# A number of a million digits is refused as any other that isn't a contestant.
+yes 9 | head -n 1000000 | tr -d '\n' > digits
+{ printf '22 30 '; cat digits; echo; } | "$PROGRAM" --seed 1 > out
+{ cat digits; echo " isn't a contestant."; } > expected
+grep "isn't a contestant" out | cmp expected -
+
 # Input that can't be read is an error, and isn't taken for the end of input.
 status=0
 "$PROGRAM" --seed 1 < . > out 2> errors || status=$?
