@@ -1,7 +1,10 @@
 # Notes
 
 ## Open questions
-None.
+This has the answer that the program gives today.
+- **Which word is blamed when a backing has a stray word that the game knows?** The first that isn't
+  part of a card, even if it's a good number. So `22 30 three` and `22 30 sum` both get `I can't make
+  sense of "22" there.` It could name the stray word instead.
 
 ## Rules that must always hold
 1. A description removes a number only if it fits that one and no other that remains, and then it

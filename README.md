@@ -115,7 +115,7 @@ Proved, for every deal and position:
 - **Past winners.** A number that has won a round is never a contestant again in that match, so none
   wins twice.
 - **Your taste.** The computer learns it only from finished rounds: their contestants and what you
-  backed. So it owes nothing to what you back in this round, or to what the computer has ever backed.
+  backed. So it owes nothing to what you back in this round, or to what the computer backed in any.
 - **No crash.** Working out the reply to a line never crashes, given enough memory and stack.
 
 The proofs stop there, and these are only tested:
