@@ -102,10 +102,9 @@ Proved, for every deal and position:
 - **Your secret.** The computer knows that you didn't back its favorites, and how many of yours
   remain. Beyond that, given the same play and the same random draws, it guesses, plays and remembers
   the same whichever numbers you backed in this round.
-- **Its secret.** The guess that it says aloud comes only from what it suspected when the round began
-  and what it has seen you play. Its own favorites make no difference to what it suspects when a
-  round begins, to what it learns from your play, or to how it picks the guess. Its moves can still
-  hint at them, as yours can.
+- **Its secret.** Its own favorites make no difference to what it suspects when a round begins, to
+  what it learns from your move, or to how it picks the guess that it says aloud. It learns nothing
+  from its own move. Its moves can still hint at its favorites, as yours can.
 - **Turns and the ending.** The computer takes one turn after each of yours, unless yours ended the
   game. It moves first in the even rounds, and in no others. A game goes on until you quit or one
   number is left, and that number wins. A refused line or a look-up changes nothing.
@@ -126,6 +125,7 @@ The proofs stop there, and these are only tested:
   away.
 - That the computer is gentle when you give `--gentle` and plays as usual when you don't, and that
   the option leaves the starting table and the favorites alone.
+- That the computer's favorites don't sway its suspicions between moves, once you've first moved.
 - Which description the computer prefers, what it makes of your taste, and how well it plays.
 - That the same seed, options and typed lines give the same play, and that round 1 is the single game
   for its seed.
