@@ -23,9 +23,9 @@ const remarks: List<Text> = [
   "It is offered a book deal.",
 ]
 
-fn spaced(numbers: [Number]) -> Text { numbers.map(number => "{number}").join(" ") }
+pub fn spaced(numbers: [Number]) -> Text { numbers.map(number => "{number}").join(" ") }
 
-fn wording(phrase: [Card]) -> Text { phrase.map(card => card.label()).join(" ") }
+pub fn wording(phrase: [Card]) -> Text { phrase.map(card => card.label()).join(" ") }
 
 fn hand_text(hand: [Card]) -> Text {
   deck.filter(card => hand.has(card)).map(card => card.label()).join(", ")
