@@ -1,5 +1,5 @@
 import ./cards { deck, largest_number }
-import ./helpers { cards_of, numerals }
+import ./helpers { cards_of, numerals, small_contest, small_game }
 import ./search { attacks }
 
 fn new_game(seed: Int) -> Game {
@@ -18,10 +18,6 @@ fn Game.human_plays_casually(edit self, sight: Size, edit dice: Rng) -> Turn {
   @human_describes(attack.phrase)
 }
 
-fn small_contest() -> Contest {
-  Contest([2, 4, 7, 9, 20, 33], cards_of("square, largest"), cards_of("smallest"))
-}
-
 test "the human backs three different contestants" {
   rng = random.new(0)
   expect Game.start(
@@ -34,7 +30,7 @@ test "the human backs three different contestants" {
 }
 
 test "the computer backs three others, which it keeps secret" (seed: Int) {
-  game = Game.start(small_contest(), numerals([9, 2, 7]), random.new(seed))
+  game = small_game(seed)
   expect game.human_favorites == [2, 7, 9]
   expect game.computer.favorites == [4, 20, 33]
   expect game.revealed_favorites() is none
@@ -79,7 +75,7 @@ test "the contestants, the cards and the computer's favorites are drawn evenly" 
 }
 
 test "a failed description teaches the computer nothing" {
-  var game = Game.start(small_contest(), numerals([9, 2, 7]), random.new(0))
+  var game = small_game()
   expect game.human_describes(cards_of("square")) == :described(cards_of("square"), :failed([4, 9]))
   expect game.accusation() is none
 }

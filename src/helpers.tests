@@ -1,6 +1,7 @@
+import random
 import ./cards { Card, Number, deck }
-import ./contest { Player }
-import ./game { Outcome }
+import ./contest { Contest, Player }
+import ./game { Game, Outcome }
 import ./numeral { Numeral }
 import ./scorecard { Rounds, Scorecard }
 
@@ -12,6 +13,20 @@ pub fn cards_of(labels: Str) -> List<Card> {
 
 fn card_of(label: Str) -> Card {
   deck.first_where(card => card.label() == label) else panic("no such card")
+}
+
+// There are just enough contestants for both sides, so the human's favorites settle the computer's.
+pub fn small_contest() -> Contest {
+  Contest(
+    [2, 4, 7, 9, 20, 33],
+    cards_of("square, smallest, largest, loneliest, even"),
+    cards_of("smallest"),
+  )
+}
+
+// The human backs 2, 7 and 9, which leaves 4, 20 and 33 for the computer.
+pub fn small_game(seed: Int = 0) -> Game {
+  Game.start(small_contest(), numerals([9, 2, 7]), random.new(seed))
 }
 
 pub fn numerals(numbers: [Number]) -> List<Numeral> { numbers.map(number => Numeral.int(number)) }

@@ -1,11 +1,4 @@
-import random
-import ./helpers { cards_of, computer, me, nobody, numerals, played }
-
-// The human backs 2, 7 and 9, which leaves 4, 20 and 33 for the computer.
-fn small_game() -> Game {
-  contest = Contest([2, 4, 7, 9, 20, 33], cards_of("smallest, largest, loneliest, even"), [])
-  Game.start(contest, numerals([2, 7, 9]), random.new(0))
-}
+import ./helpers { cards_of, computer, me, nobody, played, small_game }
 
 test "the prompt counts the computer's favorites, and each is revealed as it leaves" {
   var game = small_game()
