@@ -34,6 +34,15 @@ test "it answers each line as it arrives, and leaves on quit or at the end of in
   })
 }
 
+test "--help names the options, and deals no game" with scenarios {
+  with_tool(() => {
+    result = run_command("--help")
+    expect result.exit_code == 0
+    expect result.stdout.contains(each("--seed N", "--rounds N", "--gentle"))
+    expect not result.stdout.contains("Contestants:")
+  })
+}
+
 test "a seed that's out of range is refused" with scenarios {
   with_tool(() => {
     expect run_command("--seed {each("-1", "4294967296", "x")}").exit_code == 2

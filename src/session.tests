@@ -104,9 +104,22 @@ test "a bad backing is asked for again" {
   expect_refusal(sitting(1), each("pass", "square"), "The contest hasn't begun yet.")
 }
 
-test "a backing's punctuation and filler words are ignored" {
+test "a backing is refused for its count first, and then for its first bad number" {
+  expect_refusal(sitting(1), "22 22", "You need exactly 3 numbers.")
+  expect_refusal(sitting(1), "22 22 99", "You can back 22 only once.")
+  expect_refusal(sitting(1), "99 22 22", "99 isn't a contestant.")
+}
+
+test "a backing's punctuation, filler words, plus signs and leading zeros are ignored" {
   var session = sitting(1), plain = sitting(1)
-  line = each("[22] [30] [45]", "[22, 30, 45]", "22-30-45", "22 - 30 - 45", "The number 22, 30, 45")
+  line = each(
+    "[22] [30] [45]",
+    "[22, 30, 45]",
+    "22-30-45",
+    "22 - 30 - 45",
+    "The number 22, 30, 45",
+    "+22 030 45",
+  )
   expect session.respond(line) == plain.respond("22 30 45")
   expect session.respond("pass") == plain.respond("pass")
 }
@@ -129,6 +142,8 @@ test "a long number is refused as a number" {
   long = "99999999999999999999999"
   expect_refusal(sitting(1), "22 30 {long}", "{long} isn't a contestant.")
   expect_refusal(sitting(1), "22 {long}", "You need exactly 3 numbers.")
+  expect_refusal(sitting(1), "22 22 {long}", "You can back 22 only once.")
+  expect_refusal(sitting(1), "22 {long}8 {long}7", "{long}8 isn't a contestant.")
   expect_refusal(first_turn(), long, "Describe a number with your cards. You can't just name it.")
 }
 
@@ -165,6 +180,14 @@ test "a line that mixes numbers with cards is refused" {
   )
 }
 
+test "the first word that isn't part of a card is blamed, even if it's a good number" {
+  expect_refusal(
+    sitting(1),
+    each("22 30 three", "22 30 sum"),
+    "I can't make sense of \"22\" there.",
+  )
+}
+
 test "a line that can't be played doesn't cost the turn" {
   expect_refusal(first_turn(), "prime", "You don't hold \"prime\".")
   expect_refusal(first_turn(), "square square", "You hold only one \"square\".")
@@ -185,6 +208,22 @@ test "a line that can't be played doesn't cost the turn" {
   expect_refusal(first_turn(), "x\u{1b}y", "I don't know the word \"x\u{fffd}y\".")
 }
 
+test "a description is refused for its length, then its first bad card, and last its grammar" {
+  expect_refusal(first_turn(), "prime odd even largest", "A description has at most 3 cards.")
+  expect_refusal(first_turn(), "square square prime", "You hold only one \"square\".")
+  expect_refusal(
+    first_turn(),
+    each("prime square square", "last digit prime"),
+    "You don't hold \"prime\".",
+  )
+}
+
+test "a command may have punctuation, but no filler word" {
+  expect_refusal(first_turn(), "the pass", "I can't make sense of \"pass\" there.")
+  var session = first_turn()
+  expect human_report(session.respond("[PASS],")) == ["You pass, and draw a new hand."]
+}
+
 test "a typo is blamed on the word that has it" {
   expect_refusal(sitting(1), "22 30 4o", "I don't know the word \"4o\".")
   expect_refusal(sitting(1), "22, 30 and 45", "I don't know the word \"and\".")
@@ -196,6 +235,49 @@ test "a typo in half of `three-fold` is blamed on that half" {
   expect_refusal(first_turn(), "three-flod", "I don't know the word \"flod\".")
   expect_refusal(first_turn(), "thre-fold", "I don't know the word \"thre\".")
   expect_refusal(first_turn(), "fold", "I can't make sense of \"fold\" there.")
+}
+
+test "a name may be split anywhere, but a typo after another split is blamed on the first piece" {
+  expect_refusal(first_turn(), "tri-angular", "You don't hold \"triangular\".")
+  expect_refusal(first_turn(), "tri-angulr", "I don't know the word \"tri\".")
+}
+
+test "a line of nothing but punctuation shows the table again, as a blank one does" {
+  var session = first_turn()
+  expect session.respond(each("-", "")) == first_turn().situation()
+}
+
+test "the facts are about just the contestants that remain" {
+  var session = first_turn().after("not threefold square")
+  expect paragraphs(session.respond("facts")).first() == [
+    "              10  22  24  27  30  32  36  37  45  48",
+    "  even        10  22  24   .  30  32  36   .   .  48",
+    "  odd          .   .   .  27   .   .   .  37  45   .",
+    "  threefold    .   .  24  27  30   .  36   .  45  48",
+    "  prime        .   .   .   .   .   .   .  37   .   .",
+    "  square       .   .   .   .   .   .  36   .   .   .",
+    "  triangular  10   .   .   .   .   .  36   .  45   .",
+    "  largest      .   .   .   .   .   .   .   .   .  48",
+    "  smallest    10   .   .   .   .   .   .   .   .   .",
+    "  middle       .   .   .   .  30  32   .   .   .   .",
+    "  loneliest   10   .   .   .   .   .   .   .   .   .",
+    "  digit sum    1   4   6   9   3   5   9  10   9  12",
+  ]
+}
+
+test "each departure in a game gets a different remark" {
+  var session = first_turn(), remarks = List<Text>()
+  for _ in 0..12 {
+    reply = session.respond("pass")
+    for at, line in reply {
+      if line.contains("is unique") { remarks.push(reply[at + 1]) }
+    }
+  }
+
+  expect remarks.size == 11 and Set.of(remarks).size == 11
+  expect remarks.first_items(2)
+    == ["One judge has to be woken, which is a very bad sign.", "The judges gasp."]
+  expect remarks.last() == "Its family insists that it never showed any promise."
 }
 
 test "looking something up is free, before and during the contest" {
@@ -509,4 +591,20 @@ test "a gentle computer plays three cards when nothing shorter works" {
     "24 is unique, and is disqualified. Nobody had backed it.",
     "Years of careful mediocrity, wasted.",
   ]
+}
+
+test "a gentle computer loses the game rather than play a second card" {
+  // "not largest" would remove 13, and win.
+  var session = sitting(13, is_gentle: true).after("13 25 28").after("pass", times: 10)
+  expect session.contest().remaining == [13, 33] and session.computer_favorites() == [33]
+  expect session.contest().computer_hand.has(:negation)
+
+  reply = session.respond("pass")
+  expect computer_report(reply) == [
+    "The computer narrows its eyes. \"I think you're fond of 33.\"",
+    "The computer says: \"largest\".",
+    "33 is unique, and is disqualified. It was one of the computer's!",
+    "Its family insists that it never showed any promise.",
+  ]
+  expect reply.has("You backed 13. You win!")
 }
