@@ -24,8 +24,14 @@ const separators = ascii_set(" \t,[]")
 // These let a description read as English, as in "the largest odd number".
 const fillers: List<Text> = ["the", "number"]
 
-// These are words of a card's name too, though its label runs them together.
-const half_names: List<Text> = ["three", "fold"]
+// Each card, by its name with the words run together.
+const cards_by_letters: Map<Text, Card> = Map.of(deck, card => (name_of(card).join(""), card))
+
+// The words that make up a card's name. They're its label's, unless that runs two of them together.
+fn name_of(card: Card) -> List<Text> {
+  if card == :quality(:threefold) { return ["three", "fold"] }
+  card.label().words().map(word => copy word)
+}
 
 pub fn parse(line: Str) -> Entry {
   lowered = line.lower_ascii()
@@ -80,11 +86,11 @@ fn parse_cards(words: [Str]) -> List<Card> {
   phrase
 }
 
+// Says whether a word that spells no card would do in some other line.
 fn is_known(word: Str) -> Bool {
   Numeral.read(word) is not none
     or Command.from_name(word) is not none
-    or deck.any(card => card.label().words().has(word))
-    or half_names.has(word)
+    or deck.any(card => name_of(card).has(word))
 }
 
 // Returns the card that the words begin with, and how many of them spell it. It doesn't matter
@@ -93,11 +99,9 @@ fn leading_card(words: [Str]) -> (Card, Size)? {
   var letters = ""
   for at, word in words {
     letters.add(word)
-    card = try deck.first_where(card => spelling(card).starts_with(letters))
-    if spelling(card) == letters { return (card, at + 1) }
+    if not cards_by_letters.any((name, _) => name.starts_with(letters)) { break }
+    if cards_by_letters.get(letters) is some(card) { return (card, at + 1) }
   }
 
   none
 }
-
-fn spelling(card: Card) -> Text { card.label().replace(" ", "") }
