@@ -15,9 +15,6 @@ pub type Entry = blank | command(Command) | numbers(List<Numeral>) | phrase(List
 // Why a line can't be read. A misplaced word is one that would do in some other line.
 pub type BadWord = unknown(Text) | misplaced(Text)
 
-// A word of a line, without the punctuation around it.
-data Word { text: Str, has_minus_sign: Bool }
-
 // The brackets let a card be typed as it's shown.
 const separators = ascii_set(" \t,[]")
 
@@ -37,36 +34,34 @@ pub fn parse(line: Str) -> Entry {
   lowered = line.lower_ascii()
   var words = words_of(lowered)
   if words.is_empty() { return :blank }
-  if words is [word] and Command.from_name(word.text) is some(command) { return :command(command) }
+  if words is [word] and Command.from_name(word) is some(command) { return :command(command) }
 
-  words.retain(word => not fillers.has(word.text))
-  numbers = words.filter_map(word => word.number())
+  words.retain(word => not fillers.has(word))
+  numbers = words.filter_map(word => Numeral.read(word))
   if not numbers.is_empty() and numbers.size == words.size { return :numbers(numbers) }
 
-  :phrase(parse_cards(words.map(word => word.text)))
+  // Among cards, a minus sign is just a hyphen.
+  :phrase(parse_cards(words.map(word => word.trim_prefix("-"))))
 }
 
-// A hyphen parts words too, as in "digit-sum" and "22-30". It's a minus sign if it comes straight
-// before a digit, and not straight after another word.
-fn words_of(line: Str) -> List<Word> {
-  var words = List<Word>()
+// A hyphen parts words too, as in "digit-sum" and "22-30". But if it comes straight before a digit,
+// and not straight after another word, it's a minus sign and stays with its number.
+fn words_of(line: Str) -> List<Str> {
+  var words = List<Str>()
   for chunk in line.split_in(separators) {
-    var follows_loose_hyphen = false
-    for text in chunk.split('-') {
-      if text.get(0) is some(first) {
-        words.push(Word { text, has_minus_sign: follows_loose_hyphen and first.is_digit() })
-      }
-
-      follows_loose_hyphen = text.is_empty()
+    var rest = chunk
+    while not rest.is_empty() {
+      sign_size = if has_minus_sign(rest) { 1 } else { 0 }
+      (body, after) = rest[sign_size..].cut('-')
+      if not body.is_empty() { words.push(rest[..sign_size + body.size]) }
+      rest = after else ""
     }
   }
 
   words
 }
 
-fn Word.number(self) -> Numeral? {
-  if @has_minus_sign { Numeral.read("-{@text}") } else { Numeral.read(@text) }
-}
+fn has_minus_sign(text: Str) -> Bool { text.bytes is ['-', '0'..='9', ..] }
 
 fn parse_cards(words: [Str]) -> List<Card> {
   var phrase = List<Card>(), leftovers = List<Str>(), at = 0
