@@ -4,7 +4,6 @@ import ./cards { Card, Number }
 import ./computer { Computer }
 import ./contest { Contest, Player, Verdict, has_redrawn, survivors }
 import ./description { fitting, foul }
-import ./numeral { Numeral }
 import ./search { works }
 
 part secrecy
@@ -14,8 +13,8 @@ pub const favorite_count = 3
 // What a player did with a turn.
 pub type Turn = passed | described(phrase: List<Card>, verdict: Verdict)
 
-// Why the human can't back these numbers.
-pub type BadBacking = wrong_count | not_a_contestant(Numeral) | repeated(Number)
+// Why the human can't back these numbers. `at` is a position among them.
+pub type BadBacking = wrong_count | not_a_contestant(at: Size) | repeated(Number)
 
 // What a finished game has made public.
 pub data Outcome {
@@ -41,21 +40,22 @@ pub type Game {
   claim every method { @computer.is_gentle == old @computer.is_gentle }
 
 // The right number of different contestants.
-spec fn is_fair_backing(choices: [Numeral], contestants: [Number]) -> Bool {
+spec fn is_fair_backing(choices: [Int], contestants: [Number]) -> Bool {
   choices.size == favorite_count
     and choices.all_distinct(choice => choice)
-    and every choice in choices { contestants.any(number => choice == :int(number)) }
+    and every choice in choices { contestants.any(number => choice == number) }
 }
 
 // Starts a game in which the human backs these numbers, and the computer is dealt some others.
 pub fn Game.start(
   contest: Contest,
-  choices: [Numeral],
+  choices: [Int],
   take rng: Rng,
   hunches: Map<Number, F64> = Map(),
   is_gentle: Bool = false,
 ) -> Game {
   claim succeeds == is_fair_backing(choices, contest.remaining)
+  claim if fails :not_a_contestant(at) { at < choices.size }
   claim if succeeds { result.contest == contest and result.accusation() is none }
   claim if succeeds { result.field == contest.remaining }
 
@@ -65,15 +65,14 @@ pub fn Game.start(
   claim if succeeds { result.has_only_hunches(hunches) }
 
   claim if succeeds {
-    result.human_favorites.size == favorite_count and every number: Number {
-      result.human_favorites.has(number) == choices.has(:int(number))
-    }
+    result.human_favorites.size == favorite_count
+      and every number: Number { result.human_favorites.has(number) == choices.has(number) }
   }
 
   claim if succeeds {
     result.computer.favorites.all_distinct(number => number)
       and every number in result.computer.favorites {
-        contest.remaining.has(number) and not choices.has(:int(number))
+        contest.remaining.has(number) and not choices.has(number)
       }
   }
 
@@ -87,19 +86,19 @@ pub fn Game.start(
   Game { field: contest.remaining, contest, human_favorites: backed.sorted(), computer, rng }
 }
 
-fn chosen_favorites(choices: [Numeral], contestants: [Number]) -> List<Number> {
+fn chosen_favorites(choices: [Int], contestants: [Number]) -> List<Number> {
   claim succeeds == is_fair_backing(choices, contestants)
   claim if succeeds {
-    result.size == choices.size and every at, number in result { choices[at] == :int(number) }
+    result.size == choices.size and every at, number in result { choices[at] == number }
   }
 
   if choices.size != favorite_count { fail BadBacking.wrong_count }
   var backed = List<Number>()
   for at, choice in choices {
-    invariant backed.size == at and every i in 0..at { choices[i] == :int(backed[i]) }
+    invariant backed.size == at and every i in 0..at { choices[i] == backed[i] }
 
-    number = contestants.first_where(each => choice == :int(each))
-      else fail BadBacking.not_a_contestant(choice)
+    number =
+      contestants.first_where(each => choice == each) else fail BadBacking.not_a_contestant(at)
     if backed.has(number) { fail BadBacking.repeated(number) }
     backed.push(number)
   }

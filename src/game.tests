@@ -1,11 +1,11 @@
 import ./cards { deck, largest_number }
-import ./helpers { cards_of, numerals, small_contest, small_game }
+import ./helpers { cards_of, small_contest, small_game }
 import ./search { attacks }
 
 fn new_game(seed: Int) -> Game {
   var rng = random.new(seed)
   contest = Contest.deal(edit rng)
-  choices = numerals(rng.sample(contest.remaining, favorite_count))
+  choices = rng.sample(contest.remaining, favorite_count)
   Game.start(contest, choices, rng)
 }
 
@@ -20,13 +20,10 @@ fn Game.human_plays_casually(edit self, sight: Size, edit dice: Rng) -> Turn {
 
 test "the human backs three different contestants" {
   rng = random.new(0)
-  expect Game.start(
-    small_contest(),
-    each(numerals([2, 4]), numerals([2, 4, 7, 9])),
-    rng,
-  ) fails :wrong_count
-  expect Game.start(small_contest(), numerals([2, 4, 5]), rng) fails :not_a_contestant(:int(5))
-  expect Game.start(small_contest(), numerals([2, 4, 2]), rng) fails :repeated(2)
+  expect Game.start(small_contest(), [2, 4], rng) fails :wrong_count
+  expect Game.start(small_contest(), [2, 4, 7, 9], rng) fails :wrong_count
+  expect Game.start(small_contest(), [2, 4, 5], rng) fails :not_a_contestant(at: 2)
+  expect Game.start(small_contest(), [2, 4, 2], rng) fails :repeated(2)
 }
 
 test "the computer backs three others, which it keeps secret" (seed: Int) {
@@ -39,7 +36,7 @@ test "the computer backs three others, which it keeps secret" (seed: Int) {
 test "what the human backs leaves no trace in the random generator" (seed: Int) {
   var rng = random.new(seed)
   contest = Contest.deal(edit rng)
-  choices = numerals(rng.sample(contest.remaining, 6))
+  choices = rng.sample(contest.remaining, 6)
   var game = Game.start(contest, choices[..3], rng), other = Game.start(contest, choices[3..], rng)
   expect game.rng.bytes(32) == other.rng.bytes(32)
 }

@@ -2,7 +2,6 @@ import random
 import ./cards { Card, Number, deck }
 import ./contest { Contest, Player }
 import ./game { Game, Outcome }
-import ./numeral { Numeral }
 import ./scorecard { Rounds, Scorecard }
 
 // Reads cards by their labels, as in "largest, digit sum".
@@ -26,10 +25,8 @@ pub fn small_contest() -> Contest {
 
 // The human backs 2, 7 and 9, which leaves 4, 20 and 33 for the computer.
 pub fn small_game(seed: Int = 0) -> Game {
-  Game.start(small_contest(), numerals([9, 2, 7]), random.new(seed))
+  Game.start(small_contest(), [9, 2, 7], random.new(seed))
 }
-
-pub fn numerals(numbers: [Number]) -> List<Numeral> { numbers.map(number => Numeral.int(number)) }
 
 pub const me: Player? = :human
 pub const computer: Player? = :computer

@@ -4,6 +4,7 @@ import ./cards { Card, Number, deck }
 import ./contest { Contest, Player, Verdict }
 import ./description { Foul, fitting, length_limit }
 import ./game { BadBacking, Game, Turn, favorite_count }
+import ./numeral { Numeral }
 import ./scorecard { Scorecard }
 import ./typing { BadWord }
 
@@ -72,10 +73,10 @@ pub fn bad_word(reason: BadWord) -> Text {
   }
 }
 
-pub fn bad_backing(reason: BadBacking) -> Text {
+pub fn bad_backing(reason: BadBacking, typed: [Numeral]) -> Text {
   match reason {
     :wrong_count => "You need exactly {favorite_count} numbers."
-    :not_a_contestant(number) => "{number} isn't a contestant."
+    :not_a_contestant(at) => "{typed[at]} isn't a contestant."
     :repeated(number) => "You can back {number} only once."
   }
 }

@@ -1,4 +1,5 @@
 // A whole number that the human typed, which may have any number of digits.
+import ./cards { Number }
 
 // One that's too large for an Int is only ever shown, so it's kept as text.
 pub type Numeral = int(Int) | huge(Text)
@@ -14,6 +15,17 @@ pub fn Numeral.read(word: Str) -> Numeral? {
   }
 
   :int(number)
+}
+
+// The Int that's nearest to it, which is all that the rules need to know.
+pub fn Numeral.nearest_int(self) -> Int {
+  // A huge number is never taken for a contestant.
+  claim every number: Number { (result == number) == (self == :int(number)) }
+
+  match self {
+    :int(number) => number
+    :huge(digits) => if digits.starts_with("-") { Int.min_value() } else { Int.max_value() }
+  }
 }
 
 Numeral is Shown {

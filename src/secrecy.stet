@@ -7,9 +7,9 @@ pub proof fn computer_starts_blind(
   contest: Contest,
   hunches: Map<Number, F64>,
   is_gentle: Bool,
-  choices: [Numeral],
+  choices: [Int],
   rng: Rng,
-  other_choices: [Numeral],
+  other_choices: [Int],
   other_rng: Rng,
 ) {
   claim if Game.start(contest, choices, rng, hunches, is_gentle) returns game

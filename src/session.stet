@@ -174,10 +174,11 @@ fn Session.back(edit self, entry: Entry) -> List<Text> {
   claim never panics except ["deep recursion"]
 
   :backing(contest, rng) = @stage else panic("favorites are chosen only at the start")
-  :numbers(choices) = entry else return @refuse("The contest hasn't begun yet.")
+  :numbers(typed) = entry else return @refuse("The contest hasn't begun yet.")
+  choices = typed.map(numeral => numeral.nearest_int())
   hunches = taste.hunches(@scorecard.finished, contest.remaining)
   var game = Game.start(contest, choices, rng, hunches, @is_gentle) catch e {
-    return @refuse(narration.bad_backing(e))
+    return @refuse(narration.bad_backing(e, typed))
   }
 
   var lines: List<Text> = ["Yours are starred. The computer secretly backs as many of the others."]

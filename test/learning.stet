@@ -6,7 +6,6 @@ import random { Rng }
 import /src/cards { Number, deck }
 import /src/contest { Contest, Player }
 import /src/game { Game, favorite_count }
-import /src/numeral { Numeral }
 import /src/scorecard { Scorecard }
 import /src/search { attacks }
 import /src/taste
@@ -16,14 +15,14 @@ const matches = 500
 type Habit = hardest | at_random
 
 // Ties are settled at random.
-fn Habit.backing(self, field: [Number], edit dice: Rng) -> List<Numeral> {
+fn Habit.backing(self, field: [Number], edit dice: Rng) -> List<Number> {
   var ranked = dice.sample(field, field.size)
   if self is :hardest {
     found = attacks(deck, field)
     ranked.sort_by_int(number => found.count(attack => attack.target == number))
   }
 
-  ranked[..favorite_count].map(number => Numeral.int(number))
+  ranked[..favorite_count]
 }
 
 // Removes a random contestant that the human can describe and hasn't backed, and else passes.
