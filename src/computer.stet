@@ -126,6 +126,6 @@ fn temptations(hand: [Card], contestants: [Number]) -> Map<Number, F64> {
 }
 
 // The same computer, with the same memories, if it had been dealt other favorites.
-pub spec fn Computer.backing(self, favorites: List<Number>) -> Computer {
+pub spec fn Computer.with_favorites(self, favorites: List<Number>) -> Computer {
   Computer { ..self, favorites }
 }

@@ -62,8 +62,8 @@ pub fn turn_prompt(game: Game) -> Text {
     result.starts_with("The computer has {game.favorites_left(:computer)} favorite")
   }
 
-  rivals = game.favorites_left(:computer).with_noun("favorite", "favorites")
-  "The computer has {rivals} left. Play 1 to {length_limit} cards, or pass."
+  count_in_words = game.favorites_left(:computer).with_noun("favorite", "favorites")
+  "The computer has {count_in_words} left. Play 1 to {length_limit} cards, or pass."
 }
 
 pub fn bad_word(reason: BadWord) -> Text {
@@ -106,7 +106,7 @@ pub fn turn(player: Player, taken: Turn, before: [Number], game: Game, seed: u32
   match verdict {
     :failed(fits) => lines.push(failure(fits))
     :disqualified(number) => {
-      lines.push("{number} is unique, and is disqualified. {backing(game.backer(number))}")
+      lines.push("{number} is unique, and is disqualified. {backer_news(game.backer(number))}")
       lines.push(remarks[(seed + before.size) % remarks.size])
     }
   }
@@ -138,7 +138,7 @@ fn failure(fits: [Number]) -> Text {
   "That fits {fits.size} contestants, so nobody leaves: {spaced(fits)}."
 }
 
-fn backing(backer: Player?) -> Text {
+fn backer_news(backer: Player?) -> Text {
   match backer {
     some(:human) => "Ouch! It was one of yours."
     some(:computer) => "It was one of the computer's!"
@@ -147,21 +147,22 @@ fn backing(backer: Player?) -> Text {
 }
 
 pub fn ceremony(winner: Number, game: Game, scorecard: Scorecard) -> List<Text> {
-  outcome = match game.backer(winner) {
+  who_won = match game.backer(winner) {
     some(:human) => "You backed {winner}. You win!"
     some(:computer) => "The computer backed {winner}. The computer wins."
     none => "Nobody backed {winner}, so it's a draw. How fittingly dull."
   }
 
   prize = if scorecard.is_single_game() { "" } else { " round {scorecard.round()}" }
-  rivals = game.revealed_favorites() else panic("the ceremony comes after the last turn")
+  computer_favorites =
+    game.revealed_favorites() else panic("the ceremony comes after the last turn")
   [
     "Only {winner} remains. {winner} wins the Dullest Number Prize!",
     "That makes it the only number ever to win{prize}, which is remarkable.",
     "{winner} is disqualified.",
     "",
-    "You had {spaced(game.human_favorites)}, and the computer had {spaced(rivals)}.",
-    outcome,
+    "You had {spaced(game.human_favorites)}, and the computer had {spaced(computer_favorites)}.",
+    who_won,
   ]
 }
 

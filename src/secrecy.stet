@@ -23,13 +23,14 @@ pub proof fn computer_starts_blind(
 // computer says or does on its turn, or remembers afterward.
 pub proof fn computer_cannot_peek(game: Game, favorites: List<Number>) {
   require game.contest.winner() is none
-  require with_favorites(game, favorites).favorites_left(:human) == game.favorites_left(:human)
+  require with_human_favorites(game, favorites).favorites_left(:human)
+    == game.favorites_left(:human)
 
-  claim with_favorites(game, favorites).accusation() == game.accusation()
-  claim next_turn(with_favorites(game, favorites)) == next_turn(game)
+  claim with_human_favorites(game, favorites).accusation() == game.accusation()
+  claim after_computer(with_human_favorites(game, favorites)).turn == after_computer(game).turn
   claim identical(
-    after_computer(with_favorites(game, favorites)),
-    with_favorites(after_computer(game), favorites),
+    after_computer(with_human_favorites(game, favorites)).game,
+    with_human_favorites(after_computer(game).game, favorites),
   )
 }
 
@@ -42,29 +43,32 @@ pub proof fn computer_learns_only_from_play(
   require game.contest.winner() is none
 
   claim identical(
-    after_human(with_favorites(game, favorites), phrase),
-    with_favorites(after_human(game, phrase), favorites),
+    after_human(with_human_favorites(game, favorites), phrase),
+    with_human_favorites(after_human(game, phrase), favorites),
   )
 }
 
 // The computer is just what it would be if it had been given these hunches and no favorites, and
 // was told its favorites only afterward. So they've made no difference to what it suspects.
 pub spec fn Game.has_only_hunches(self, hunches: Map<Number, F64>) -> Bool {
-  identical(@computer, Computer([], hunches, @computer.is_gentle).backing(@computer.favorites))
+  identical(
+    @computer,
+    Computer([], hunches, @computer.is_gentle).with_favorites(@computer.favorites),
+  )
 }
 
 // The computer's spoken guess can't give away its own favorites: they make no difference to what it
 // learns from the human's turn, or to whom it names. It learns nothing from its own turn.
-pub proof fn guess_ignores_own_favorites(game: Game, rivals: List<Number>, phrase: List<Card>?) {
+pub proof fn guess_ignores_own_favorites(game: Game, favorites: List<Number>, phrase: List<Card>?) {
   require game.contest.winner() is none
 
-  claim with_rivals(game, rivals).accusation() == game.accusation()
+  claim with_computer_favorites(game, favorites).accusation() == game.accusation()
   claim identical(
-    after_human(with_rivals(game, rivals), phrase),
-    with_rivals(after_human(game, phrase), rivals),
+    after_human(with_computer_favorites(game, favorites), phrase),
+    with_computer_favorites(after_human(game, phrase), favorites),
   )
 
-  claim identical(after_computer(game).computer, game.computer)
+  claim identical(after_computer(game).game.computer, game.computer)
 }
 
 // The game after the human tries the phrase, or passes if there's none.
@@ -80,23 +84,20 @@ fn after_human(take game: Game, phrase: List<Card>?) -> Game {
   game
 }
 
-fn after_computer(take game: Game) -> Game {
+// What the computer did with its turn, and the game that it left.
+data Played { turn: Turn, game: Game }
+
+fn after_computer(take game: Game) -> Played {
   require game.contest.winner() is none
 
-  _ = game.computer_plays()
-  game
+  turn = game.computer_plays()
+  Played { turn, game }
 }
 
-fn with_favorites(game: Game, favorites: List<Number>) -> Game {
+fn with_human_favorites(game: Game, favorites: List<Number>) -> Game {
   Game { ..game, human_favorites: favorites }
 }
 
-spec fn with_rivals(game: Game, rivals: List<Number>) -> Game {
-  Game { ..game, computer: game.computer.backing(rivals) }
-}
-
-fn next_turn(take game: Game) -> Turn {
-  require game.contest.winner() is none
-
-  game.computer_plays()
+spec fn with_computer_favorites(game: Game, favorites: List<Number>) -> Game {
+  Game { ..game, computer: game.computer.with_favorites(favorites) }
 }

@@ -1,5 +1,6 @@
 #!/bin/sh
-# Gives the built program, $PROGRAM, input that nobody would type. It runs in an empty folder.
+# Checks that the built program, $PROGRAM, replays a game or a match from the options that it prints,
+# and then that it copes with input that nobody would type. It runs in an empty folder.
 set -eu
 
 # Without --seed, it reports one that repeats the deal.
