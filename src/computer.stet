@@ -83,14 +83,17 @@ pub fn Computer.choose(self, contest: Contest, hidden: Size, edit rng: Rng) -> A
   rng.shuffle(edit targets)  // This settles ties, which would otherwise be predictable.
   best =
     try targets.max_by(target => @chance_of_hit(target, contest, hidden) - @risk(target, contest))
+
+  // The options come shortest first, so this spends the fewest cards on that target.
   try candidates.first_where(attack => attack.target == best)
 }
 
-// The descriptions that it chooses among: all that work, or just the shortest if it's gentle.
+// The descriptions that it chooses among: all that work, or just the shortest if it's gentle. They
+// keep the order of `attacks`, which is shortest first.
 fn Computer.options(self, contest: Contest) -> List<Attack> {
   found = attacks(contest.computer_hand, contest.remaining)
   if not @is_gentle { return found }
-  shortest = found.min_by(attack => attack.phrase.size) else return []
+  shortest = found.first() else return []
   found.filter(attack => attack.phrase.size == shortest.phrase.size)
 }
 
@@ -118,6 +121,7 @@ fn Computer.risk(self, target: Number, contest: Contest) -> F64 {
 fn temptations(hand: [Card], contestants: [Number]) -> Map<Number, F64> {
   var ease = Map<Number, F64>()
   for attack in attacks(hand, contestants) {
+    // Attacks come shortest first, so the first on each target is the easiest to spot.
     if not ease.has(attack.target) { ease[attack.target] = 0.5.powi(attack.phrase.size) }
   }
 

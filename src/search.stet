@@ -20,35 +20,55 @@ pub fn attacks(hand: [Card], contestants: [Number]) -> List<Attack> {
     if works(phrase, hand, contestants) { result.any(attack => attack.phrase == phrase) }
   }
 
+  // The computer relies on this order.
+  claim is_shortest_first(result)
+
   var found = List<Attack>()
-  for phrase in rows(hand, length_limit) {
-    if foul(phrase, hand) is none and fitting(phrase, contestants) is [target] {
-      found.push(Attack { phrase, target })
+  for size in 1..length_limit + 1 {
+    invariant is_shortest_first(found) and found.all(attack => attack.phrase.size < size)
+    invariant every phrase: List<Card> {
+      if phrase.size < size and works(phrase, hand, contestants) {
+        found.any(attack => attack.phrase == phrase)
+      }
+    }
+
+    for phrase in rows(hand, size) {
+      invariant is_shortest_first(found) and found.all(attack => attack.phrase.size <= size)
+
+      if foul(phrase, hand) is none and fitting(phrase, contestants) is [target] {
+        found.push(Attack { phrase, target })
+      }
     }
   }
 
   found
 }
 
-// Returns every row of up to `limit` cards from the hand, shortest first, whether it's legal or
-// not.
-fn rows(hand: [Card], limit: Size) -> List<List<Card>> {
+spec fn is_shortest_first(found: [Attack]) -> Bool {
+  every later in 0..found.size {
+    every earlier in 0..later { found[earlier].phrase.size <= found[later].phrase.size }
+  }
+}
+
+// Returns every row of this many cards from the hand, whether it's legal or not.
+fn rows(hand: [Card], size: Size) -> List<List<Card>> {
+  claim every row in result { row.size == size }
   claim every row: List<Card> {
-    if row.size <= limit and row.all(card => hand.has(card)) { result.has(row) }
+    if row.size == size and row.all(card => hand.has(card)) { result.has(row) }
   }
 
-  if limit == 0 { return [[]] }
-  shorter = rows(hand, limit - 1)
+  if size == 0 { return [[]] }
+  shorter = rows(hand, size - 1)
   longer = shorter.flat_map(start => hand.map(card => start + [card]))
 
-  // Any row but the empty one is a shorter row and one more card.
+  // Each row is a shorter row and one more card.
   prove every row: List<Card> {
-    if 1 <= row.size <= limit and row.all(card => hand.has(card)) { longer.has(row) }
+    if row.size == size and row.all(card => hand.has(card)) { longer.has(row) }
   } by {
     spec start = row[..row.size - 1]
     prove shorter.has(start)
     prove row == start + [row[row.size - 1]]
   }
 
-  [[]] + longer
+  longer
 }
