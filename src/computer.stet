@@ -5,6 +5,10 @@ import ./contest { Contest }
 import ./description { fitting, foul, length_limit }
 import ./search { Attack, attacks, works }
 
+// A pass counts for more than a removal. A player who removes one number can't help sparing the
+// rest, but one who passes may have turned them all down. The exact figure is a matter of judgment.
+const pass_weight = 2.0
+
 pub type Computer {
   pub readonly favorites: List<Number>,
   // Whether it plays the fewest cards that work, to go easy on a beginner.
@@ -31,8 +35,10 @@ pub fn Computer.watch(edit self, before: Contest, removed: Number?) {
   note_spared(edit @mercy, before, removed)
 }
 
+// This stands apart from `watch` so that it isn't handed the computer's favorites. That's how
+// `guess_ignores_own_favorites` in secrecy.stet shows that they can't sway what it learns.
 fn note_spared(edit mercy: Map<Number, F64>, before: Contest, removed: Number?) {
-  weight = if removed is none { 2.0 } else { 1.0 }
+  weight = if removed is none { pass_weight } else { 1.0 }
   for number, share in temptations(before.human_hand, before.remaining) {
     if removed != number { mercy.get_or_insert(number, 0.0) += weight * share }
   }
@@ -45,27 +51,26 @@ pub fn Computer.prime_suspect(self, contestants: [Number]) -> Number? {
   contestants.max_by(number => @suspicion(number))
 }
 
-// Returns the computer's move, or none to pass. `hidden` is how many favorites the human has left.
-pub fn Computer.choose(self, contest: Contest, hidden: Size, edit rng: Rng) -> Attack? {
-  claim if result is none {
-    every phrase: List<Card> { not works(phrase, contest.computer_hand, contest.remaining) }
-  }
+// No description works from the computer's hand, which is the only reason for it to pass.
+pub spec fn is_stuck(contest: Contest) -> Bool {
+  every phrase: List<Card> { not works(phrase, contest.computer_hand, contest.remaining) }
+}
 
-  claim if result is some(attack) { foul(attack.phrase, contest.computer_hand) is none }
-  claim if result is some(attack) { fitting(attack.phrase, contest.remaining) == [attack.target] }
-
-  // If it's gentle, no description that works is shorter than the one that it plays.
-  claim if @is_gentle and result is some(attack) {
+// If it's gentle, no description that works is shorter than this attack's.
+pub spec fn Computer.is_gentle_enough(self, attack: Attack, contest: Contest) -> Bool {
+  if @is_gentle {
     every phrase: List<Card> {
       if works(phrase, contest.computer_hand, contest.remaining) {
         phrase.size >= attack.phrase.size
       }
     }
   }
+}
 
-  // It gives up a favorite of its own only if every description that works would. If it's gentle,
-  // the longer ones don't count.
-  claim if result is some(attack) and @favorites.has(attack.target) {
+// The attack gives up a favorite of its own only if every description that works would. If it's
+// gentle, the longer ones don't count.
+pub spec fn Computer.spares_own_if_possible(self, attack: Attack, contest: Contest) -> Bool {
+  if @favorites.has(attack.target) {
     every phrase: List<Card> {
       if works(phrase, contest.computer_hand, contest.remaining) {
         @favorites.has(fitting(phrase, contest.remaining)[0])
@@ -73,6 +78,15 @@ pub fn Computer.choose(self, contest: Contest, hidden: Size, edit rng: Rng) -> A
       }
     }
   }
+}
+
+// Returns the computer's move, or none to pass. `hidden` is how many favorites the human has left.
+pub fn Computer.choose(self, contest: Contest, hidden: Size, edit rng: Rng) -> Attack? {
+  claim if result is none { is_stuck(contest) }
+  claim if result is some(attack) { foul(attack.phrase, contest.computer_hand) is none }
+  claim if result is some(attack) { fitting(attack.phrase, contest.remaining) == [attack.target] }
+  claim if result is some(attack) { @is_gentle_enough(attack, contest) }
+  claim if result is some(attack) { @spares_own_if_possible(attack, contest) }
 
   options = @options(contest)
   painless = options.filter(attack => not @favorites.has(attack.target))
@@ -80,6 +94,9 @@ pub fn Computer.choose(self, contest: Contest, hidden: Size, edit rng: Rng) -> A
 
   var targets =
     contest.remaining.filter(number => candidates.any(attack => attack.target == number))
+
+  // Every attack is on a contestant, so there's a target unless nothing works.
+  prove if candidates.first() is some(attack) { targets.has(attack.target) }
   rng.shuffle(edit targets)  // This settles ties, which would otherwise be predictable.
   best =
     try targets.max_by(target => @chance_of_hit(target, contest, hidden) - @risk(target, contest))

@@ -1,10 +1,10 @@
 // A game in progress: the public contest, and each side's secrets.
 import random { Rng }
 import ./cards { Card, Number }
-import ./computer { Computer }
+import ./computer { Computer, is_stuck }
 import ./contest { Contest, Player, Verdict, has_redrawn, survivors }
 import ./description { fitting, foul }
-import ./search { works }
+import ./search { Attack }
 
 part secrecy
 
@@ -208,12 +208,7 @@ pub fn Game.human_passes(edit self) -> Turn {
 pub fn Game.computer_plays(edit self) -> Turn {
   require @contest.winner() is none
 
-  claim if result is :passed {
-    every phrase: List<Card> {
-      not works(phrase, old @contest.computer_hand, old @contest.remaining)
-    }
-  }
-
+  claim if result is :passed { is_stuck(old @contest) }
   claim if result is :described(phrase, verdict) {
     foul(phrase, old @contest.computer_hand) is none
       and verdict is :disqualified(number)
@@ -233,24 +228,9 @@ pub fn Game.computer_plays(edit self) -> Turn {
     :described(phrase, _) => has_redrawn(:computer, phrase, old @contest, @contest)
   }
 
-  // If it's gentle, no description that works is shorter than the one that it plays.
-  claim if @computer.is_gentle and result is :described(said, _) {
-    every phrase: List<Card> {
-      if works(phrase, old @contest.computer_hand, old @contest.remaining) {
-        phrase.size >= said.size
-      }
-    }
-  }
-
-  // It gives up a favorite of its own only if every description that works would. If it's gentle,
-  // the longer ones don't count.
-  claim if result is :described(said, :disqualified(number)) and @computer.favorites.has(number) {
-    every phrase: List<Card> {
-      if works(phrase, old @contest.computer_hand, old @contest.remaining) {
-        @computer.favorites.has(fitting(phrase, old @contest.remaining)[0])
-          or (@computer.is_gentle and phrase.size > said.size)
-      }
-    }
+  claim if result is :described(phrase, :disqualified(target)) {
+    @computer.is_gentle_enough(Attack { phrase, target }, old @contest)
+      and @computer.spares_own_if_possible(Attack { phrase, target }, old @contest)
   }
 
   attack = @computer.choose(@contest, @favorites_left(:human), edit @rng) else {
