@@ -3,6 +3,8 @@ import random { Rng }
 import ./cards { Card, Number, deck, largest_number }
 import ./description { fitting, foul }
 
+part contest_lemmas
+
 pub const field_size = 12
 pub const hand_size = 6
 
@@ -96,13 +98,6 @@ pub fn Contest.describe(edit self, player: Player, phrase: [Card], edit rng: Rng
 
   // Just one contestant leaves, and it's the one that was described.
   claim @remaining == survivors(phrase, old @remaining)
-  claim if result is :disqualified(_) { @remaining.size == (old @remaining).size - 1 }
-  claim if result is :disqualified(number) {
-    every other: Number {
-      @remaining.has(other) == ((old @remaining).has(other) and other != number)
-    }
-  }
-
   claim if result is :disqualified(_) { has_redrawn(player, phrase, old self, self) }
 
   fits = fitting(phrase, @remaining)
@@ -136,56 +131,15 @@ fn refill(edit hand: List<Card>, spent: [Card], edit rng: Rng) {
 
   claim is_refilled(old hand, spent, hand)
 
-  proof enough_to_draw(hand, spent)
   stock = deck.filter(card => not hand.has(card))
-  hand.retain(card => not spent.has(card))
   drawn = rng.sample(stock, spent.size)
-  prove stock.all_distinct(card => card)
-  prove drawn.all_distinct(card => card)
-  prove every card in drawn { not (old hand).has(card) }
-  prove every card in hand { (old hand).has(card) and not drawn.has(card) }
-  prove if is_full(old hand) { hand.all_distinct(card => card) }
-  prove if is_full(old hand) { hand.size == hand_size - spent.size }
-  prove if is_full(old hand) { stock.size >= hand_size }
-  prove if is_full(old hand) { drawn.size == spent.size }
+  proof draw_refills(hand, spent, stock, drawn)
+  hand.retain(card => not spent.has(card))
   hand.append(drawn)
-  prove every card in old hand { hand.has(card) != spent.has(card) }
-  prove if is_full(old hand) { is_full(hand) }
 }
 
+// A pass spends the whole hand, and a description spends different cards from it. The first needs
+// its own case, since `Contest.new` accepts a hand that has a card twice.
 spec fn is_part_of(spent: [Card], hand: [Card]) -> Bool {
   spent == hand or (spent.all_distinct(card => card) and spent.all(card => hand.has(card)))
-}
-
-// Spending leaves a full hand short by just that many cards, and the deck can make them up.
-proof fn enough_to_draw(hand: [Card], spent: [Card]) {
-  require is_part_of(spent, hand)
-
-  claim if is_full(hand) {
-    hand.filter(card => not spent.has(card)).size == hand_size - spent.size
-      and deck.filter(card => not hand.has(card)).size >= hand_size
-  }
-
-  if is_full(hand) {
-    played = hand.filter(card => spent.has(card))
-    pigeonhole(played, card => card, spent)
-    pigeonhole(spent, card => card, played)
-    pigeonhole(deck.filter(card => hand.has(card)), card => card, hand)
-    in_or_out(deck, hand)
-    in_or_out(hand, spent)
-  }
-}
-
-// Each barred number takes away at most one.
-proof fn enough_remain(numbers: [Number], barred: [Number]) {
-  require numbers.all_distinct(number => number)
-
-  claim numbers.filter(number => not barred.has(number)).size >= numbers.size - barred.size
-
-  pigeonhole(numbers.filter(number => barred.has(number)), number => number, barred)
-}
-
-proof fn in_or_out(pile: [Card], chosen: [Card]) {
-  claim pile.filter(card => chosen.has(card)).size + pile.filter(card => not chosen.has(card)).size
-    == pile.size
 }

@@ -128,7 +128,9 @@ fn value_of(number: Number, measure: Measure?) -> Value {
   if measure is some(chosen) { chosen.of(number) } else { number }
 }
 
-// No number is lost: each one that's still in question fits either a quality or its opposite.
+// No number is lost to "not": each one that's still in question fits either a quality or its
+// opposite, and never both. No other proof needs this. It's a check on `described` itself, for a
+// slip that it and `fitting` might share.
 pub proof fn opposites_divide_the_pool(quality: Quality, rest: [Card], contestants: [Number]) {
   require rest.size <= length_limit
 
