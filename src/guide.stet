@@ -3,13 +3,13 @@ import unicode
 import ./cards { Card, Measure, Number, Quality, largest_number }
 import ./description { fitting, length_limit }
 import ./game { favorite_count }
-import ./scorecard { Scorecard }
+import ./setup { Setup }
 import ./typing { Command }
 
-pub fn introduction(scorecard: Scorecard, is_gentle: Bool) -> List<Text> {
+pub fn introduction(setup: Setup) -> List<Text> {
   var lines = game_rules()
-  if not scorecard.is_single_game() { lines.append([""] + match_rules(scorecard.rounds)) }
-  if is_gentle {
+  if setup.rounds > 1 { lines.append([""] + match_rules(setup.rounds)) }
+  if setup.is_gentle {
     lines.append(["", "The computer is being gentle: it plays a single card whenever one works."])
   }
 
@@ -53,9 +53,9 @@ pub fn command_summary() -> Text {
   "You can also type: {Command.all.map(command => command.name).join(", ")}."
 }
 
-pub fn help(scorecard: Scorecard, is_gentle: Bool) -> List<Text> {
+pub fn help(setup: Setup) -> List<Text> {
   commands = columns(Command.all.map(command => [copy command.name, copy command.purpose]))
-  introduction(scorecard, is_gentle) + [""] + commands
+  introduction(setup) + [""] + commands
 }
 
 pub fn glossary() -> List<Text> {

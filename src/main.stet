@@ -3,6 +3,7 @@ import cli
 import io
 import ./scorecard { Rounds }
 import ./session { Session }
+import ./setup { Setup }
 
 // Plays the Dullest Number Prize, a duel of descriptions, against the computer.
 data Options {
@@ -17,8 +18,8 @@ fn print_lines(lines: [Text]) {
   for line in lines { Console.print(line) }
 }
 
-fn play(seed: u32, rounds: Rounds, is_gentle: Bool) {
-  var session = Session(seed, rounds, is_gentle), input = io.stdin()
+fn play(setup: Setup) {
+  var session = Session(setup), input = io.stdin()
   print_lines(session.opening())
   while not session.is_over() {
     print_lines(match input.read_line() {
@@ -31,6 +32,7 @@ fn play(seed: u32, rounds: Rounds, is_gentle: Bool) {
 fn main() -> u8 {
   options = cli.read<Options>("dullest") catch e { return cli.report(e) }
   seed = options.seed else u32(Random.below(1_000_000))
-  play(seed, options.rounds, options.gentle) catch e { return io.report(1, "dullest: {e}") }
+  setup = Setup { seed, rounds: options.rounds, is_gentle: options.gentle }
+  play(setup) catch e { return io.report(1, "dullest: {e}") }
   0
 }

@@ -6,9 +6,9 @@ import ./description { Foul, fitting, length_limit }
 import ./game { BadBacking, Game, Turn, favorite_count }
 import ./numeral { Numeral }
 import ./scorecard { Scorecard }
+import ./setup { Setup }
 import ./typing { BadWord }
 
-// The judges work through these, one for each departure.
 const remarks: List<Text> = [
   "The judges gasp.",
   "One judge has to be woken, which is a very bad sign.",
@@ -23,6 +23,12 @@ const remarks: List<Text> = [
   "Years of careful mediocrity, wasted.",
   "It is offered a book deal.",
 ]
+
+// The judges work through their remarks, one for each departure, so that none comes twice in a
+// game. The seed says where they start, so that games differ without using up a random draw.
+fn remark(seed: u32, contestant_count: Size) -> Text {
+  remarks[(seed + contestant_count) % remarks.size]
+}
 
 pub fn spaced(numbers: [Number]) -> Text { numbers.map(number => "{number}").join(" ") }
 
@@ -98,6 +104,7 @@ pub fn accusation(number: Number) -> Text {
 }
 
 // Reports a turn that was taken among the contestants `before`, and left the game as it is now.
+// The seed only picks the judges' remark.
 pub fn turn(player: Player, taken: Turn, before: [Number], game: Game, seed: u32) -> List<Text> {
   :described(phrase, verdict) = taken else return [pass(player)]
   speaker = if player is :human { "You say" } else { "The computer says" }
@@ -107,7 +114,7 @@ pub fn turn(player: Player, taken: Turn, before: [Number], game: Game, seed: u32
     :failed(fits) => lines.push(failure(fits))
     :disqualified(number) => {
       lines.push("{number} is unique, and is disqualified. {backer_news(game.backer(number))}")
-      lines.push(remarks[(seed + before.size) % remarks.size])
+      lines.push(remark(seed, before.size))
     }
   }
 
@@ -167,15 +174,15 @@ pub fn ceremony(winner: Number, game: Game, scorecard: Scorecard) -> List<Text> 
 }
 
 // The last lines, whether the play was finished or abandoned.
-pub fn closing(scorecard: Scorecard, seed: u32, is_gentle: Bool) -> List<Text> {
-  gentle = if is_gentle { " --gentle" } else { "" }
+pub fn closing(scorecard: Scorecard, setup: Setup) -> List<Text> {
+  gentle = if setup.is_gentle { " --gentle" } else { "" }
   if scorecard.is_single_game() {
-    return ["To play this deal again, use --seed {seed}{gentle}."]
+    return ["To play this deal again, use --seed {setup.seed}{gentle}."]
   }
 
   [
     match_result(scorecard),
-    "To play this match again, use --seed {seed} --rounds {scorecard.rounds}{gentle}.",
+    "To play this match again, use --seed {setup.seed} --rounds {scorecard.rounds}{gentle}.",
   ]
 }
 

@@ -28,6 +28,6 @@ test "a match's result has the winner's count first" {
     (played(2, [nobody, nobody]), "The match is drawn, 0 to 0."),
     (played(5, [me, computer, me]), "The match is abandoned. You have won 2, and the computer 1."),
   )
-  expect closing(scorecard, 7, is_gentle: false)
+  expect closing(scorecard, Setup { seed: 7, rounds: scorecard.rounds })
     == [result, "To play this match again, use --seed 7 --rounds {scorecard.rounds}."]
 }

@@ -1,58 +1,58 @@
 // One sitting at the terminal: it takes each line that's typed, and returns the lines to print.
 import random { Rng }
-import ./cards { Number }
+import ./cards { Card, Number }
 import ./contest { Contest, field_size, is_full }
 import ./game { Game, Outcome }
 import ./guide
 import ./narration
-import ./scorecard { Rounds, Scorecard }
+import ./numeral { Numeral }
+import ./scorecard { Scorecard }
+import ./setup { Setup }
 import ./taste
-import ./typing { Entry }
+import ./typing
 
 type Stage = backing(Contest, Rng) | playing(Game) | over
 
-pub type Session { seed: u32, is_gentle: Bool, scorecard: Scorecard, stage: Stage }
-  // Whenever it waits for a line, there's still a contest to play, and both hands are full.
+pub type Session { setup: Setup, scorecard: Scorecard, stage: Stage }
+  // Whenever it waits for a line, there's still a contest to play.
   claim match @stage {
-    :backing(contest, _) => contest.remaining.size == field_size and has_full_hands(contest)
-    :playing(game) => game.contest.remaining.size >= 2 and has_full_hands(game.contest)
+    :backing(contest, _) => contest.remaining.size == field_size and is_sound(contest, @scorecard)
+    :playing(game) => game.contest.remaining.size >= 2 and is_sound_game(game, @scorecard, @setup)
     :over => true
   }
 
-  // No round is played once the match is decided, and no past winner is a contestant.
-  claim match @stage {
-    :backing(contest, _) => is_next_round(contest, @scorecard)
-    :playing(game) => is_next_round(game.contest, @scorecard)
-    :over => true
-  }
+  // What was chosen holds for the whole sitting.
+  claim @scorecard.rounds == @setup.rounds
+  claim every method { @setup == old @setup }
 
-  // The computer is gentle in every round, or in none.
-  claim if @stage is :playing(game) { game.is_gentle() == @is_gentle }
-  claim every method { @is_gentle == old @is_gentle }
-
-spec fn is_next_round(contest: Contest, scorecard: Scorecard) -> Bool {
-  not scorecard.is_decided()
+// Both hands are full, the match isn't decided yet, and no past winner is a contestant.
+spec fn is_sound(contest: Contest, scorecard: Scorecard) -> Bool {
+  is_full(contest.human_hand)
+    and is_full(contest.computer_hand)
+    and not scorecard.is_decided()
     and every outcome in scorecard.finished { not contest.remaining.has(outcome.winner) }
 }
 
-spec fn has_full_hands(contest: Contest) -> Bool {
-  is_full(contest.human_hand) and is_full(contest.computer_hand)
+// Besides that, the computer is gentle in every round, or in none.
+spec fn is_sound_game(game: Game, scorecard: Scorecard, setup: Setup) -> Bool {
+  is_sound(game.contest, scorecard) and game.is_gentle() == setup.is_gentle
 }
 
-pub fn Session.new(seed: u32, rounds: Rounds = 1, is_gentle: Bool = false) -> Session {
-  claim result.scorecard.rounds == rounds and result.scorecard.finished.is_empty()
-  claim result.stage is :backing(_, _) and result.is_gentle == is_gentle
+pub fn Session.new(setup: Setup) -> Session {
+  claim result.setup == setup and result.scorecard.finished.is_empty()
+  claim result.stage is :backing(_, _)
 
-  scorecard = Scorecard(rounds)
-  Session { seed, is_gentle, scorecard, stage: next_round(seed, scorecard) }
+  scorecard = Scorecard(setup.rounds)
+  Session { setup, scorecard, stage: next_round(setup.seed, scorecard) }
 }
 
 // Each round has a generator of its own, and the first has the one that a single game does.
 fn next_round(seed: u32, scorecard: Scorecard) -> Stage {
+  proved require not scorecard.is_decided()
+
   claim result is :backing(contest, _)
     and contest.remaining.size == field_size
-    and has_full_hands(contest)
-    and every outcome in scorecard.finished { not contest.remaining.has(outcome.winner) }
+    and is_sound(contest, scorecard)
 
   round = scorecard.round()
   var rng = if round == 1 { random.new(seed) } else { random.stream(seed, round) }
@@ -63,7 +63,7 @@ fn next_round(seed: u32, scorecard: Scorecard) -> Stage {
 pub fn Session.is_over(self) -> Bool { @stage is :over }
 
 pub fn Session.opening(self) -> List<Text> {
-  guide.introduction(@scorecard, @is_gentle) + [guide.command_summary()] + @situation()
+  guide.introduction(@setup) + [guide.command_summary()] + @situation()
 }
 
 pub fn Session.respond(edit self, line: Str) -> List<Text> {
@@ -132,7 +132,7 @@ pub fn Session.respond(edit self, line: Str) -> List<Text> {
   }
 
   // Each of the computer's moves is as gentle as was asked for, even a round's opening one.
-  claim before Game.computer_plays(game) { game.is_gentle() == old @is_gentle }
+  claim before Game.computer_plays(game) { game.is_gentle() == old @setup.is_gentle }
 
   // The guess that's said aloud is the computer's own.
   claim before narration.accusation(number) { last Game.accusation returned some(number) }
@@ -148,15 +148,20 @@ pub fn Session.respond(edit self, line: Str) -> List<Text> {
 
   match entry {
     :blank => @situation()
-    :command(:facts) => guide.facts(@view().0.remaining) + @situation()
+    :command(:facts) => guide.facts(@contest().remaining) + @situation()
     :command(:cards) => guide.glossary() + @situation()
-    :command(:help) => guide.help(@scorecard, @is_gentle) + @situation()
+    :command(:help) => guide.help(@setup) + @situation()
     :command(:quit) => @leave()
-    :command(:pass) | :numbers(_) | :phrase(_) => if @stage is :playing(_) {
-      @play(entry)
-    } else {
-      @back(entry)
+    :numbers(typed) => match @stage {
+      :backing(contest, rng) => @back(contest, rng, typed)
+      else => @refuse("Describe a number with your cards. You can't just name it.")
     }
+    :phrase(phrase) => if @stage is :playing(game) {
+      @describe(game, phrase)
+    } else {
+      @refuse_early_move()
+    }
+    :command(:pass) => if @stage is :playing(game) { @pass(game) } else { @refuse_early_move() }
   }
 }
 
@@ -165,60 +170,68 @@ pub fn Session.leave(edit self) -> List<Text> {
   claim @is_over() and identical(@scorecard, old @scorecard)
 
   @stage = :over
-  ["You slip out. Nobody notices."] + narration.closing(@scorecard, @seed, @is_gentle)
+  ["You slip out. Nobody notices."] + narration.closing(@scorecard, @setup)
 }
 
-fn Session.back(edit self, entry: Entry) -> List<Text> {
-  proved require @stage is :backing(_, _)
+// Starts the round's game, in which the computer may move first.
+fn Session.back(edit self, contest: Contest, rng: Rng, typed: [Numeral]) -> List<Text> {
+  proved require contest.remaining.size == field_size and is_sound(contest, @scorecard)
 
   claim never panics except ["deep recursion"]
 
-  :backing(contest, rng) = @stage else panic("favorites are chosen only at the start")
-  :numbers(typed) = entry else return @refuse("The contest hasn't begun yet.")
   choices = typed.map(numeral => numeral.nearest_int())
   hunches = taste.hunches(@scorecard.finished, contest.remaining)
-  var game = Game.start(contest, choices, rng, hunches, @is_gentle) catch e {
+  var game = Game.start(contest, choices, rng, hunches, @setup.is_gentle) catch e {
     return @refuse(narration.bad_backing(e, typed))
   }
 
   var lines: List<Text> = ["Yours are starred. The computer secretly backs as many of the others."]
-  if @scorecard.first_mover() is :computer { lines.append(computer_turn(edit game, @seed)) }
+  if @scorecard.first_mover() is :computer { lines.append(computer_turn(edit game, @setup.seed)) }
   @stage = :playing(game)
   lines + @situation()
 }
 
-// Plays the human's turn, and then the computer's.
-fn Session.play(edit self, entry: Entry) -> List<Text> {
-  proved require @stage is :playing(_)
+fn Session.describe(edit self, take game: Game, phrase: [Card]) -> List<Text> {
+  proved require game.contest.winner() is none and is_sound_game(game, @scorecard, @setup)
 
   claim never panics except ["deep recursion"]
 
-  :playing(current) = @stage else panic("turns come only after the backing")
-  var game = copy current
-  turn = match entry {
-    :phrase(phrase) => game.human_describes(phrase) catch e { return @refuse(narration.foul(e)) }
-    :command(:pass) => game.human_passes()
-    else => return @refuse("Describe a number with your cards. You can't just name it.")
-  }
+  before = game.contest.remaining
+  turn = game.human_describes(phrase) catch e { return @refuse(narration.foul(e)) }
+  narration.turn(:human, turn, before, game, @setup.seed) + @carry_on(game)
+}
 
-  var lines = narration.turn(:human, turn, current.contest.remaining, game, @seed)
-  if game.contest.winner() is none { lines.append(computer_turn(edit game, @seed)) }
-  if game.outcome() is some(outcome) {
-    lines.append([""] + narration.ceremony(outcome.winner, game, @scorecard))
-    return lines + @finish_round(outcome)
-  }
+fn Session.pass(edit self, take game: Game) -> List<Text> {
+  proved require game.contest.winner() is none and is_sound_game(game, @scorecard, @setup)
 
+  claim never panics except ["deep recursion"]
+
+  turn = game.human_passes()
+  narration.turn(:human, turn, game.contest.remaining, game, @setup.seed) + @carry_on(game)
+}
+
+// What follows the human's turn: the computer's, unless the game is over, and then the table again
+// or the end of the round.
+fn Session.carry_on(edit self, take game: Game) -> List<Text> {
+  proved require is_sound_game(game, @scorecard, @setup)
+
+  claim never panics except ["deep recursion"]
+
+  var lines = List<Text>()
+  if game.contest.winner() is none { lines.append(computer_turn(edit game, @setup.seed)) }
+  if game.outcome() is some(outcome) { return lines + @finish_round(game, outcome) }
   @stage = :playing(game)
   lines + @situation()
 }
 
-// Scores the round, and then deals the next or ends the match.
-fn Session.finish_round(edit self, outcome: Outcome) -> List<Text> {
-  proved require not @scorecard.is_decided() and not @scorecard.past_winners().has(outcome.winner)
+// Holds the ceremony and scores the round, and then deals the next or ends the match.
+fn Session.finish_round(edit self, game: Game, outcome: Outcome) -> List<Text> {
+  proved require game.contest.remaining == [outcome.winner] and is_sound(game.contest, @scorecard)
 
+  ceremony = [""] + narration.ceremony(outcome.winner, game, @scorecard)
   @scorecard.record(outcome)
-  @stage = if @scorecard.is_decided() { :over } else { next_round(@seed, @scorecard) }
-  if @is_over() { narration.closing(@scorecard, @seed, @is_gentle) } else { @situation() }
+  @stage = if @scorecard.is_decided() { :over } else { next_round(@setup.seed, @scorecard) }
+  ceremony + if @is_over() { narration.closing(@scorecard, @setup) } else { @situation() }
 }
 
 fn computer_turn(edit game: Game, seed: u32) -> List<Text> {
@@ -234,18 +247,23 @@ fn computer_turn(edit game: Game, seed: u32) -> List<Text> {
 // Turns a line down, and asks again.
 fn Session.refuse(self, reason: Str) -> List<Text> { [reason, @prompt()] }
 
+fn Session.refuse_early_move(self) -> List<Text> { @refuse("The contest hasn't begun yet.") }
+
 fn Session.situation(self) -> List<Text> {
-  (contest, favorites) = @view()
-  [""] + narration.heading(@scorecard) + narration.board(contest, favorites) + [@prompt()]
+  board = narration.board(@contest(), @human_favorites())
+  [""] + narration.heading(@scorecard) + board + [@prompt()]
 }
 
-// What the human can see: the contest, and their own favorites.
-fn Session.view(self) -> (Contest, List<Number>) {
+fn Session.contest(self) -> read Contest {
   match @stage {
-    :backing(contest, _) => (contest, [])
-    :playing(game) => (game.contest, game.human_favorites)
+    :backing(contest, _) => contest
+    :playing(game) => game.contest
     :over => panic("nothing is shown after the end")
   }
+}
+
+fn Session.human_favorites(self) -> [Number] {
+  if @stage is :playing(game) { game.human_favorites } else { [] }
 }
 
 fn Session.prompt(self) -> Text {

@@ -1,10 +1,11 @@
 import ./cards { deck }
 import ./narration { spaced, wording }
+import ./scorecard { Rounds }
 import ./search { attacks }
 
 // Every test begins with one of these, and reaches the position that it needs by `after`.
 fn sitting(seed: u32, rounds: Rounds = 1, is_gentle: Bool = false) -> Session {
-  Session(seed, rounds, is_gentle)
+  Session(Setup { seed, rounds, is_gentle })
 }
 
 // The session as it is once this line has been typed.
@@ -17,8 +18,6 @@ fn Session.after(self, line: Str, times: Size = 1) -> Session {
 // Seed 1 deals 10 12 22 24 27 30 32 36 37 45 48 49, and gives the human threefold, square, middle,
 // loneliest, last digit and not.
 fn first_turn() -> Session { sitting(1).after("22 30 45") }
-
-fn Session.contest(self) -> Contest { @view().0 }
 
 fn Session.is_playing(self) -> Bool { @stage is :playing(_) }
 
@@ -127,7 +126,7 @@ test "a backing's punctuation, filler words, plus signs and leading zeros are ig
 test "a line of numbers is refused for its numbers, and not for its punctuation" {
   expect_refusal(sitting(1), "[22] [30]", "You need exactly 3 numbers.")
   expect_refusal(
-    Session(1),
+    sitting(1),
     each("22 -30 45", "[22]-30-45", "22--30 45"),
     "-30 isn't a contestant.",
   )

@@ -15,8 +15,9 @@ pub type Entry = blank | command(Command) | numbers(List<Numeral>) | phrase(List
 // Why a line can't be read. A misplaced word is one that would do in some other line.
 pub type BadWord = unknown(Text) | misplaced(Text)
 
-// The brackets let a card be typed as it's shown.
-const separators = ascii_set(" \t,[]")
+// The brackets let a card be typed as it's shown. A hyphen parts words too, as in "digit-sum" and
+// "22-30".
+const separators = ascii_set(" \t,[]-")
 
 // These let a description read as English, as in "the largest odd number".
 const fillers: List<Text> = ["the", "number"]
@@ -44,24 +45,23 @@ pub fn parse(line: Str) -> Entry {
   :phrase(parse_cards(words.map(word => word.trim_prefix("-"))))
 }
 
-// A hyphen parts words too, as in "digit-sum" and "22-30". But if it comes straight before a digit,
-// and not straight after another word, it's a minus sign and stays with its number.
+// Splits the line at its separators, but leaves a minus sign on its number.
 fn words_of(line: Str) -> List<Str> {
-  var words = List<Str>()
-  for chunk in line.split_in(separators) {
-    var rest = chunk
-    while not rest.is_empty() {
-      sign_size = if has_minus_sign(rest) { 1 } else { 0 }
-      (body, after) = rest[sign_size..].cut('-')
-      if not body.is_empty() { words.push(rest[..sign_size + body.size]) }
-      rest = after else ""
-    }
+  var words = List<Str>(), start = line.skip(0, separators)
+  while start < line.size {
+    end = if line[start..].find_in(separators) is some(size) { start + size } else { line.size }
+    words.push(if is_minus_sign(line, start - 1) { line[start - 1..end] } else { line[start..end] })
+    start = line.skip(end, separators)
   }
 
   words
 }
 
-fn has_minus_sign(text: Str) -> Bool { text.bytes is ['-', '0'..='9', ..] }
+// A hyphen is a minus sign if it comes straight before a digit, and not straight after a word.
+fn is_minus_sign(line: Str, at: Int) -> Bool {
+  follows_word = line.get(at - 1) is some(byte) and not separators.has(byte)
+  line.get(at) == '-' and line.get(at + 1) is some('0'..='9') and not follows_word
+}
 
 fn parse_cards(words: [Str]) -> List<Card> {
   var phrase = List<Card>(), leftovers = List<Str>(), at = 0
