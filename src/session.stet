@@ -11,6 +11,9 @@ import ./setup { Setup }
 import ./taste
 import ./typing
 
+// These spell out the claims of `Session.respond` by topic.
+part session/turns, session/refusals, session/matches, session/secrecy, session/gentleness
+
 type Stage = backing(Contest, Rng) | playing(Game) | over
 
 pub type Session { setup: Setup, scorecard: Scorecard, stage: Stage }
@@ -33,9 +36,8 @@ spec fn is_sound(contest: Contest, scorecard: Scorecard) -> Bool {
     and every outcome in scorecard.finished { not contest.remaining.has(outcome.winner) }
 }
 
-// Besides that, the computer is gentle in every round, or in none.
 spec fn is_sound_game(game: Game, scorecard: Scorecard, setup: Setup) -> Bool {
-  is_sound(game.contest, scorecard) and game.is_gentle() == setup.is_gentle
+  is_sound(game.contest, scorecard) and is_as_gentle_as_asked(game, setup)
 }
 
 pub fn Session.new(setup: Setup) -> Session {
@@ -73,76 +75,29 @@ pub fn Session.respond(edit self, line: Str) -> List<Text> {
   // once for each card of the length limit.
   claim never panics except ["deep recursion"]
 
-  // Every line is read as it was typed. The claims below depend on what it's read as.
-  claim typing.parse(line: line) called and typing.parse.calls.size == 1
+  // Moves and turns.
+  claim is_read_as_typed(line)
+  claim moves_reach_the_game(old self)
+  claim each_plays_once_at_most()
+  claim computer_gets_its_turn(old self)
+  claim before Game.computer_plays(_) { has_human_moved() or Game.start returned _ }
+  claim before Game.computer_plays(game) { is_as_gentle_as_asked(game, old @setup) }
+  claim other_lines_change_nothing(old self, self)
 
-  // It ends just on `quit`, or when the match is decided.
-  claim @is_over() == (Session.leave called or @scorecard.is_decided())
-  claim (Session.leave called) == (typing.parse returned :command(:quit))
-
-  // A round ends with a ceremony for the one number that's left, and only that adds to the score.
+  // Endings and the score.
+  claim ends_when_quit_or_decided(self)
+  claim round_ends_with_ceremony(old self, self)
+  claim scores_finished_round(old self, self)
   claim before narration.ceremony(winner, game, _) { game.contest.remaining == [winner] }
-  claim @scorecard.rounds == old @scorecard.rounds
-  claim if narration.ceremony called {
-    @scorecard.finished.last() is some(outcome)
-      and @scorecard.finished == old @scorecard.finished + [outcome]
-      and old @stage is :playing(game)
-      and outcome.backer == game.backer(outcome.winner)
-      and outcome.human_favorites == game.human_favorites
-      and outcome.field == game.field
-  } else {
-    @scorecard.finished == old @scorecard.finished
-  }
-
   claim before Scorecard.record(_, outcome) { last Game.outcome returned some(outcome) }
-  claim (old @stage is :playing(_) and @stage is not :playing(_))
-    == (narration.ceremony called or (old @stage is :playing(_) and Session.leave called))
 
-  // A backing, a description or a pass reaches the game whenever it's the time for one.
-  claim (Game.start called) == (old @stage is :backing(_, _) and typing.parse returned :numbers(_))
-  claim (Game.human_describes called)
-    == (old @stage is :playing(_) and typing.parse returned :phrase(_))
-  claim (Game.human_passes called)
-    == (old @stage is :playing(_) and typing.parse returned :command(:pass))
-
-  // The players take turns. The computer misses one only if the human has ended the game, and it
-  // moves straight after the backing in just the even rounds.
-  claim Game.human_describes.calls.size + Game.human_passes.calls.size <= 1
-  claim Game.computer_plays.calls.size <= 1
-  claim before Game.computer_plays(_) {
-    Game.human_describes returned _ or Game.human_passes returned _ or Game.start returned _
+  // What the computer knows, and the guess that it says aloud.
+  claim before Game.start(contest, _, _, hunches) {
+    brings_only_hunches(old self, contest, hunches)
   }
 
-  spec is_even_round = (old @scorecard).finished.size % 2 == 1
-  claim (Game.human_describes returned _
-      or Game.human_passes returned _
-      or (Game.start returned _ and is_even_round))
-    == (Game.computer_plays called or narration.ceremony called)
-
-  // All that the computer brings to a round comes from the finished ones and the new table.
-  claim before Game.start(contest, _, _, hunches, _) {
-    old @stage is :backing(dealt, _)
-      and contest == dealt
-      and identical(hunches, taste.hunches(old @scorecard.finished, contest.remaining))
-  }
-
-  // That's still all that it suspects when the human first moves, whichever numbers it backs.
-  claim if old @stage is :backing(dealt, _) and @stage is :playing(game) {
-    game.has_only_hunches(taste.hunches(old @scorecard.finished, dealt.remaining))
-  }
-
-  // Each of the computer's moves is as gentle as was asked for, even a round's opening one.
-  claim before Game.computer_plays(game) { game.is_gentle() == old @setup.is_gentle }
-
-  // The guess that's said aloud is the computer's own.
+  claim suspects_only_hunches(old self, self)
   claim before narration.accusation(number) { last Game.accusation returned some(number) }
-
-  // A line that isn't a backing, a move or `quit` changes nothing.
-  claim Game.start returned _
-    or Game.computer_plays called
-    or narration.ceremony called
-    or @is_over()
-    or identical(self, old self)
 
   entry = typing.parse(line) catch e { return @refuse(narration.bad_word(e)) }
 
@@ -191,6 +146,7 @@ fn Session.back(edit self, contest: Contest, rng: Rng, typed: [Numeral]) -> List
   lines + @situation()
 }
 
+// This and `pass` play the human's turn on a copy of the stage's game, which `carry_on` puts back.
 fn Session.describe(edit self, take game: Game, phrase: [Card]) -> List<Text> {
   proved require game.contest.winner() is none and is_sound_game(game, @scorecard, @setup)
 
