@@ -11,7 +11,7 @@ import ./setup { Setup }
 import ./taste
 import ./typing
 
-// These spell out the claims of `Session.respond` by topic.
+// These spell out the claims of `Session.respond` by topic, and each has that topic's tests.
 part session/turns, session/refusals, session/matches, session/secrecy, session/gentleness
 
 type Stage = backing(Contest, Rng) | playing(Game) | over
