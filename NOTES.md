@@ -23,9 +23,7 @@
 These are the ones that neither SPEC.md nor README.md gives.
 
 ### A game
-- I choose my favorites first, and the computer is dealt its own at random from the rest. A favorite
-  stays secret until it's disqualified.
-- If nobody backed the last number, nobody wins. So a player whose favorites have all gone can still
+- A favorite stays secret until it's disqualified. A player whose favorites have all gone can still
   play for a draw.
 - I may pass whenever I like, but the computer must remove its own favorite if nothing else works.
 - Each player draws at random from a deck of their own, which has one of each card. A card that was
@@ -43,9 +41,9 @@ These are the ones that neither SPEC.md nor README.md gives.
 - A number is harder to describe than another if fewer descriptions from the whole deck single it
   out, among the twelve that began its round. My taste is how hard my favorites have been, over all
   finished rounds.
-- The learning has to work against the player in README.md's table of it, over 500 or more matches.
-  If they always back the three hardest, they win under 40%. If they back at random, the learning
-  raises their share by five points at most.
+- Over 500 or more five-round matches without `--gentle`, take the player that README.md measures the
+  learning against. If they always back the three hardest, they win under 40% of matches. If they
+  back at random, the learning raises their share by five points at most.
 
 ### Typed lines
 - Case, commas, hyphens, square brackets, the words "the" and "number", and the spacing within a

@@ -21,6 +21,21 @@ test "the last number wins, and is disqualified for it" with scenarios {
   })
 }
 
+test "README.md's first move runs as shown" with scenarios {
+  with_tool(() => {
+    expect run_command("--seed 1", input: "22 30 45\nnot threefold square\n").stdout.contains("""
+      Contestants: 10  12  22*  24  27  30*  32  36  37  45*  48  49
+      Your cards:  threefold, square, middle, loneliest, last digit, not
+      Computer's:  even, odd, threefold, prime, smallest, loneliest
+      The computer has 3 favorites left. Play 1 to 3 cards, or pass.
+      You say: "not threefold square".
+        square: 36 49
+        not threefold square: 49
+      49 is unique, and is disqualified. Nobody had backed it.
+      """)
+  })
+}
+
 test "it answers each line as it arrives, and leaves on quit or at the end of input"
     with scenarios {
   with_tool(() => {
