@@ -25,7 +25,7 @@ pub fn attacks(hand: [Card], contestants: [Number]) -> List<Attack> {
 
   var found = List<Attack>()
   for size in 1..length_limit + 1 {
-    invariant is_shortest_first(found) and found.all(attack => attack.phrase.size < size)
+    // Every shorter description has been found. With `..=`, this wouldn't be known after the loop.
     invariant every phrase: List<Card> {
       if phrase.size < size and works(phrase, hand, contestants) {
         found.any(attack => attack.phrase == phrase)
