@@ -133,7 +133,8 @@ its own version of the rules. Only tests check that:
   where that move left it.
 - All that's printed is right, such as a failed description's list, the count of favorites, the score
   and who has won, and no line gives a favorite away.
-- The options, the end of input and the exit codes work, and the same seed gives the same play.
+- The options, the end of input and the exit codes work. The same seed gives the same play, round 1 is
+  the single game, and `--gentle` makes the computer gentle but leaves the deal alone.
 - The computer prefers good descriptions, reads your taste rightly and plays well, and a game does
   finish.
 - The random draws are roughly even and don't depend on what you back, and any number but a past
