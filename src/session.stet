@@ -108,7 +108,13 @@ pub fn Session.respond(edit self, line: Str) -> List<Text> {
     :command(:help) => guide.help(@setup) + @situation()
     :command(:quit) => @leave()
     :numbers(typed) => match @stage {
-      :backing(contest, rng) => @back(contest, rng, typed)
+      :backing(contest, rng) => {
+        game = @back(contest, rng, typed) catch e {
+          return @refuse(narration.bad_backing(e, typed))
+        }
+
+        @begin(game)
+      }
       else => @refuse("Describe a number with your cards. You can't just name it.")
     }
     :phrase(phrase) => if @stage is :playing(game) {
@@ -128,17 +134,26 @@ pub fn Session.leave(edit self) -> List<Text> {
   ["You slip out. Nobody notices."] + narration.closing(@scorecard, @setup)
 }
 
-// Starts the round's game, in which the computer may move first.
-fn Session.back(edit self, contest: Contest, rng: Rng, typed: [Numeral]) -> List<Text> {
-  proved require contest.remaining.size == field_size and is_sound(contest, @scorecard)
-
+// Returns the round's game, or fails with a BadBacking.
+fn Session.back(self, contest: Contest, rng: Rng, typed: [Numeral]) -> Game {
   claim never panics except ["deep recursion"]
+  claim if succeeds {
+    result.contest == contest and is_as_gentle_as_asked(result, @setup)
+  }
+
+  claim if fails :not_a_contestant(at) { at < typed.size }
 
   choices = typed.map(numeral => numeral.nearest_int())
   hunches = taste.hunches(@scorecard.finished, contest.remaining)
-  var game = Game.start(contest, choices, rng, hunches, @setup.is_gentle) catch e {
-    return @refuse(narration.bad_backing(e, typed))
-  }
+  Game.start(contest, choices, rng, hunches, @setup.is_gentle)
+}
+
+// Opens the game, in which the computer may move first.
+fn Session.begin(edit self, take game: Game) -> List<Text> {
+  proved require game.contest.remaining.size == field_size
+  proved require is_sound_game(game, @scorecard, @setup)
+
+  claim never panics except ["deep recursion"]
 
   var lines: List<Text> = ["Yours are starred. The computer secretly backs as many of the others."]
   if @scorecard.first_mover() is :computer { lines.append(computer_turn(edit game, @setup.seed)) }
